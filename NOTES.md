@@ -1,0 +1,15 @@
+# Notes
+
+## Open questions
+- **Is a room ever refused for the daylight that it takes?** The spec's first line says that everyone must keep a share, but its refusals are only about overlaps and ways out. Here daylight seeps along open squares and fades to a glimmer, never to nothing, so a way out always brings a share of it. No room is refused over light. A family that *wants* light needs more than a glimmer, and can lose that.
+- **Does a climb count level steps?** Here it does. It's the number of squares from the door to the outside, along or up or down.
+- **What if a family doesn't fit?** The player sends it away, and it scores nothing.
+
+## Rules that must always hold
+1. Rooms never overlap, and never poke out of the boot or sit on a stair.
+2. Every family in the boot can get outside without going through anyone's home.
+3. A room that breaks neither of those is never refused, and a refused move changes nothing.
+4. A climb is the shortest open route as the boot stands now.
+5. Every home has some daylight.
+6. I can't build more stairs than I was given.
+7. The score lists all eleven households, and judges each by the boot as it ends up, not as it was when they moved in.
