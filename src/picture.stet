@@ -1,0 +1,71 @@
+// Draws the boot and what's in it. Every thing has its own characters as well as its own color, so
+// that the game can be played without color.
+import extra/tui { Color, Frame, Style }
+import ./boot { Feature, Square }
+
+// In terminal cells. This size looks about square.
+const square_width = 4
+const square_height = 2
+
+// Where the boot's first square is on the screen.
+const left = 2
+const top = 2
+
+const leather = Style { color: :numbered(130), background: :numbered(94) }
+const rubber = Style { color: :numbered(240) }
+const grass = Style { color: :numbered(70) }
+const gloom: Color = :numbered(233)
+
+fn corner(square: Square) -> (Int, Int) {
+  (left + boot.column_of(square) * square_width, top + boot.row_of(square) * square_height)
+}
+
+table feature_art(feature: Feature) -> [Str; 2] {
+  :outside or :lining => ["    ", "    "]
+  :eyelet             => ["▗▀▀▖", "▝▄▄▘"]
+  :lace or :cuff      => [" \u{2572}\u{2571} ", " \u{2571}\u{2572} "]
+  :toe_hole           => ["    ", "   →"]
+}
+
+fn put_square(edit frame: Frame, square: Square, art: [Str], style: Style) {
+  (x, y) = corner(square)
+  for row, line in art { frame.put(x, y + row, line, style) }
+}
+
+pub fn draw_boot(edit frame: Frame) {
+  draw_leather(edit frame)
+  for square in 0..boot.square_count {
+    feature = boot.feature(square)
+    if not feature.is_inside { continue }
+    color: Color = if feature is :eyelet { :numbered(220) } else { :numbered(230) }
+    put_square(edit frame, square, feature_art(feature), Style { color, background: gloom })
+  }
+}
+
+// Paints a slightly larger patch behind each square, which leaves a rim once the squares are drawn.
+fn draw_leather(edit frame: Frame) {
+  for square in 0..boot.square_count {
+    if not boot.feature(square).is_inside { continue }
+    (x, y) = corner(square)
+    frame.put(x - 1, y - 1, "▒▒▒▒▒▒", leather)
+    for row in 0..square_height { frame.put(x - 2, y + row, "▒▒▒▒▒▒▒▒", leather) }
+  }
+
+  for square in 0..boot.square_count {
+    (x, y) = corner(square)
+    match boot.feature(square) {
+      :cuff => frame.put(x, y - 1, " ↑↑ ", Style { bold: true })
+      :toe_hole => for row in 0..square_height {
+        frame.put(x + square_width, y + row, "  ", Style {})
+      }
+      :outside | :lining | :eyelet | :lace => {}
+    }
+  }
+
+  sole = top + boot.rows * square_height
+  width = boot.columns * square_width + 2 * left
+  frame.put(0, sole, "█".repeat(width), rubber)
+  frame.put(0, sole + 1, "▀".repeat(width - 2), rubber)
+  frame.put(0, sole + 1, "█".repeat(14), rubber)
+  frame.put(14, sole + 1, " ,,\\|/,.,, ", grass)
+}
