@@ -1,0 +1,26 @@
+// Lets a test draw its rooms and stairs.
+import ./boot { Square }
+import ./plan { Plan }
+
+// The lines are the rows of the boot from `first_row` on. The letters a, b, c and
+// so on are rooms, in that order, and # is a stair. Anything else is only there to be read.
+pub fn sketch(first_row: Int, lines: Str) -> Plan {
+  var plan = Plan {}
+  for row, line in lines.lines() {
+    for column, mark in line.bytes {
+      square = boot.square_at(column, first_row + row)
+      if mark == '#' { plan.stairs.push(square) }
+      if mark is 'a'..='k' {
+        index = Int(mark - 'a')
+        while plan.rooms.size <= index { plan.rooms.push([]) }
+        plan.rooms[index].push(square)
+      }
+    }
+  }
+
+  plan
+}
+
+pub fn squares(places: [(Int, Int)]) -> List<Square> {
+  places.map(((column, row)) => boot.square_at(column, row))
+}
