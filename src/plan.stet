@@ -7,6 +7,12 @@ pub type Route = List<Square>
 
 pub data Plan { rooms: List<Room> = [], stairs: List<Square> = [] }
 
+pub fn Plan.with_room(self, room: Room) -> Plan {
+  claim result.rooms == @rooms + [room] and result.stairs == @stairs
+
+  Plan { ..self, rooms: @rooms + [room] }
+}
+
 // Whether a square is inside the boot, and isn't part of anyone's home.
 pub fn Plan.is_open(self, square: Square) -> Bool {
   boot.feature(square).is_inside and not @rooms.any(room => room.has(square))

@@ -1,5 +1,6 @@
 // Lets a test draw its rooms and stairs.
 import ./boot { Square }
+import ./layout { Layout }
 import ./plan { Plan }
 
 // The lines are the rows of the boot from `first_row` on. The letters a, b, c and
@@ -19,6 +20,15 @@ pub fn sketch(first_row: Int, lines: Str) -> Plan {
   }
 
   plan
+}
+
+// Builds a sketch's stairs, and then its rooms.
+pub fn built(first_row: Int, lines: Str) -> Layout {
+  plan = sketch(first_row, lines)
+  var layout = Layout.new()
+  for square in plan.stairs { layout = layout.with_stair(square) }
+  for room in plan.rooms { layout = layout.with_room(room) }
+  layout
 }
 
 pub fn squares(places: [(Int, Int)]) -> List<Square> {

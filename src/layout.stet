@@ -1,0 +1,104 @@
+// What has been built in the boot. Unlike a Plan, a Layout is always legal.
+import ./boot { Square }
+import ./plan { Plan, Room, Route }
+
+pub const stair_supply = 6
+
+pub type Layout { pub readonly plan: Plan, pub readonly ways_out: List<Route> }
+  claim fits(@plan)
+  claim @plan.stairs.size <= stair_supply
+  claim @ways_out.size == @plan.rooms.size
+  claim every i, room in @plan.rooms { @plan.is_shortest_way_out(room, @ways_out[i]) }
+
+// Every room is inside the boot, and shares no square with a stair or another room.
+pub spec fn fits(plan: Plan) -> Bool {
+  every i, room in plan.rooms {
+    every square in room {
+      boot.feature(square).is_inside
+        and not plan.stairs.has(square)
+        and every j in 0..i { not plan.rooms[j].has(square) }
+    }
+  }
+}
+
+pub type Refusal =
+  | outside_boot
+  | on_room(room: Size)
+  | on_stair
+  | no_way_out
+  | shuts_in(room: Size)
+  | on_lace
+  | no_stairs_left
+
+pub fn Layout.new() -> Layout {
+  claim result.plan == Plan {}
+
+  Layout { plan: Plan {}, ways_out: [] }
+}
+
+pub fn Layout.stairs_left(self) -> Size { stair_supply - @plan.stairs.size }
+
+// Why nothing can be built on a square, or none if something can.
+pub fn Layout.obstacle(self, square: Square) -> Refusal? {
+  claim (result is none) == (@plan.is_open(square) and not @plan.stairs.has(square))
+
+  if not boot.feature(square).is_inside { return :outside_boot }
+  if @plan.rooms.find_where(room => room.has(square)) is some(index) { return :on_room(index) }
+  if @plan.stairs.has(square) { :on_stair } else { none }
+}
+
+pub fn Layout.with_room(self, room: Room) -> Layout {
+  spec wanted = @plan.with_room(room)
+  claim succeeds == (fits(wanted) and every home in wanted.rooms { not wanted.is_shut_in(home) })
+  claim if succeeds { result.plan == wanted }
+
+  plan = @plan.with_room(room)
+  prove plan.rooms[@plan.rooms.size] == room
+  for square in room {
+    if @obstacle(square) is some(refusal) { fail refusal }
+  }
+
+  ways_out = plan.ways_out()
+  if ways_out.find_where(route => route.is_empty()) is some(index) {
+    fail if index == @plan.rooms.size { Refusal.no_way_out } else { Refusal.shuts_in(index) }
+  }
+
+  Layout { plan, ways_out }
+}
+
+pub fn Layout.with_stair(self, square: Square) -> Layout {
+  claim succeeds == (@stairs_left() > 0 and @plan.is_open(square) and not @plan.is_ladder(square))
+  claim if succeeds {
+    result.plan.rooms == @plan.rooms and result.plan.stairs == @plan.stairs + [square]
+  }
+
+  if @stairs_left() == 0 { fail Refusal.no_stairs_left }
+  if @obstacle(square) is some(refusal) { fail refusal }
+  if boot.feature(square).is_ladder { fail Refusal.on_lace }
+
+  plan = Plan { ..@plan, stairs: @plan.stairs + [square] }
+
+  // A stair takes no step away, so there's no need to ask whether it shuts anyone in.
+  prove every from: Square {
+    every to: Square {
+      if @plan.can_step(from, to) { plan.can_step(from, to) }
+    }
+  }
+
+  prove every i, room in plan.rooms { plan.is_way_out(room, @ways_out[i]) }
+  Layout { plan, ways_out: plan.ways_out() }
+}
+
+// The harm that the rules are there to prevent, stated without them: a family's way out is an
+// unbroken line of squares in the boot, and none of them belongs to any home.
+pub proof fn nobody_walks_through_a_home(layout: Layout, family: Size, at: Size) {
+  require family < layout.ways_out.size, at < layout.ways_out[family].size
+
+  spec route = layout.ways_out[family]
+  claim every room in layout.plan.rooms { not room.has(route[at]) }
+  claim boot.feature(route[at]).is_inside
+  claim at == 0 or boot.touches(route[at - 1], route[at])
+
+  prove layout.plan.is_way_out(layout.plan.rooms[family], route)
+  prove at + 1 == route.size or layout.plan.can_step(route[at], route[at + 1])
+}

@@ -1,0 +1,31 @@
+import ./sketches { built, squares }
+
+fn one_home() -> Layout { built(8, "aaa#.......>") }
+
+test "a room is refused over leather, a room or a stair" {
+  expect one_home().with_room(squares([(4, 0), (5, 0), (6, 0)])) fails :outside_boot
+  expect one_home().with_room(squares([(2, 6), (2, 7), (2, 8)])) fails :on_room(0)
+  expect one_home().with_room(squares([(3, 6), (3, 7), (3, 8)])) fails :on_stair
+}
+
+test "a room is refused if its own family couldn't get out" {
+  expect one_home().with_room(squares([(0, 5), (1, 5), (2, 5)])) fails :no_way_out
+}
+
+test "a room is refused if it shuts a neighbor in, until a stair leads over it" {
+  blocker = squares([(4, 8), (5, 8), (6, 8)])
+  expect one_home().with_room(blocker) fails :shuts_in(0)
+  expect one_home().with_stair(boot.square_at(7, 8)).with_room(blocker).ways_out[0].size == 11
+}
+
+test "a stair needs a free square with no lace" {
+  expect one_home().with_stair(boot.square_at(11, 0)) fails :outside_boot
+  expect one_home().with_stair(boot.square_at(0, 8)) fails :on_room(0)
+  expect one_home().with_stair(boot.square_at(3, 8)) fails :on_stair
+  expect one_home().with_stair(boot.square_at(3, 1)) fails :on_lace
+}
+
+test "there are six stairs" {
+  expect one_home().stairs_left() == 5
+  expect built(8, "######").with_stair(0) fails :no_stairs_left
+}
