@@ -1,0 +1,30 @@
+import ./sketches { squares }
+
+test "all eleven families arrive once, each with three sizes of room" (seed: u32) {
+  arrivals = Game.new(seed).arrivals
+  expect arrivals.size == 11
+  expect Family.all.all(family => arrivals.any(arrival => arrival.family == family))
+  expect arrivals.all(arrival => arrival.shapes.map(offer => offer.cells.size) == [3, 4, 5])
+}
+
+test "the seed decides the game" {
+  expect Game.new(1) == Game.new(1) and Game.new(1).arrivals != Game.new(2).arrivals
+}
+
+test "a game in which everyone is sent away scores nothing" {
+  var game = Game.new(1)
+  for _ in 0..11 { game.send_away() }
+  expect game.is_over() and game.score() == 0 and game.households().size == 11
+}
+
+test "a later room changes an earlier family's climb and noise" {
+  var game = Game.new(1)
+  game.send_away()
+  game.move_in(squares([(0, 8), (1, 8), (2, 8)]))
+  expect game.households()[1].home is some(before) and before.climb == 9 and before.noise == 0
+
+  for square in squares([(3, 8), (7, 8)]) { game.build_stair(square) }
+  game.move_in(squares([(4, 8), (5, 8), (6, 8)]))
+  expect game.households()[1].home is some(after) and after.climb == 11 and after.noise == 1
+  expect game.households()[0].home is none
+}
