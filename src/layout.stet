@@ -76,7 +76,7 @@ pub fn Layout.with_stair(self, square: Square) -> Layout {
   if @obstacle(square) is some(refusal) { fail refusal }
   if boot.feature(square).is_ladder { fail Refusal.on_lace }
 
-  plan = Plan { ..@plan, stairs: @plan.stairs + [square] }
+  plan = @plan.with_stair(square)
 
   // A stair takes no step away, so there's no need to ask whether it shuts anyone in.
   prove every from: Square {

@@ -10,7 +10,15 @@ pub data Plan { rooms: List<Room> = [], stairs: List<Square> = [] }
 pub fn Plan.with_room(self, room: Room) -> Plan {
   claim result.rooms == @rooms + [room] and result.stairs == @stairs
 
-  Plan { ..self, rooms: @rooms + [room] }
+  var next = copy self
+  next.rooms.push(room)
+  next
+}
+
+pub fn Plan.with_stair(self, square: Square) -> Plan {
+  var next = copy self
+  next.stairs.push(square)
+  next
 }
 
 // Whether a square is inside the boot, and isn't part of anyone's home.
