@@ -9,6 +9,7 @@ pub const least_light = 3
 pub const most_noise = 1
 pub const longest_climb = 4
 
+pub const points_per_home = 5
 pub const points_per_square = 2
 pub const points_per_wish = 5
 
@@ -61,5 +62,5 @@ pub fn Household.missed(self) -> List<Wish> { @family.wishes().filter(wish => no
 
 pub fn Household.points(self) -> Int {
   home = @home else return 0
-  home.squares * points_per_square + @got().size * points_per_wish
+  points_per_home + home.squares * points_per_square + @got().size * points_per_wish
 }

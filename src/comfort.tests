@@ -35,7 +35,7 @@ test "a household scores for its room, and only for what it wished for" {
     home: Comfort { squares: 4, light: 5, noise: 2, climb: 1 },
   }
 
-  expect darners.got() == [:light] and darners.missed() == [:quiet] and darners.points() == 13
+  expect darners.got() == [:light] and darners.missed() == [:quiet] and darners.points() == 18
 }
 
 test "a family with no home misses everything" {
