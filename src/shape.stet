@@ -9,6 +9,8 @@ pub type Shape {
   pub readonly cells: List<(Int, Int)>,
 }
 
+pub const one_square: Shape = drawn("#")
+
 pub const small: List<Shape> = ["###", "#./##"].map(rows => drawn(rows))
 
 pub const medium: List<Shape> =

@@ -1,0 +1,108 @@
+// What the player is holding, and what they can do with it. This knows nothing of the screen.
+import ./boot
+import ./game { Game }
+import ./layout { Refusal }
+import ./plan { Room }
+import ./shape { Shape }
+
+pub type Choice = Int where 0 <= it < 3
+
+pub type App {
+  pub readonly game: Game,
+  // The newcomer's three shapes, as the player has turned them.
+  pub readonly shapes: [Shape; 3],
+  pub readonly choice: Choice = 0,
+  pub readonly is_holding_stair: Bool = false,
+  // The top left corner of what's being held.
+  column: Int = 0,
+  row: Int = boot.rows - 1,
+  past: List<Game> = [],
+}
+
+// What would come of building what's being held.
+pub type Prospect = allowed(Game) | refused(Refusal)
+
+pub fn App.new(seed: u32) -> App {
+  game = Game.new(seed)
+  var app = App { shapes: game.newcomer().shapes, game }
+  app.keep_on_grid()
+  app
+}
+
+fn App.held_shape(self) -> Shape {
+  if @is_holding_stair { shape.one_square } else { @shapes[@choice] }
+}
+
+pub fn App.held_squares(self) -> Room { @held_shape().at(@column, @row) }
+
+fn App.keep_on_grid(edit self) {
+  held = @held_shape()
+  @column = @column.clamp(0, boot.columns - held.width)
+  @row = @row.clamp(0, boot.rows - held.height)
+}
+
+pub fn App.move_by(edit self, columns: Int, rows: Int) {
+  @column += columns
+  @row += rows
+  @keep_on_grid()
+}
+
+pub fn App.choose(edit self, choice: Choice) {
+  @choice = choice
+  @is_holding_stair = false
+  @keep_on_grid()
+}
+
+pub fn App.turn(edit self) {
+  if @is_holding_stair { return }
+  @shapes[@choice] = @shapes[@choice].turned()
+  @keep_on_grid()
+}
+
+pub fn App.toggle_stair(edit self) {
+  @is_holding_stair = not @is_holding_stair
+  @keep_on_grid()
+}
+
+pub fn App.prospect(self) -> Prospect {
+  require not @game.is_over()
+
+  var next = copy @game
+  squares = @held_squares()
+  if @is_holding_stair {
+    next.build_stair(squares[0]) catch refusal { return :refused(refusal) }
+  } else {
+    next.move_in(squares) catch refusal { return :refused(refusal) }
+  }
+
+  :allowed(next)
+}
+
+// A refusal needs no report, since the screen shows it before the key is pressed.
+pub fn App.build(edit self) {
+  if @prospect() is :allowed(next) { @advance_to(next) }
+}
+
+pub fn App.send_away(edit self) {
+  var next = copy @game
+  next.send_away()
+  @advance_to(next)
+}
+
+pub fn App.undo(edit self) {
+  if @past.pop() is some(earlier) { @switch_to(earlier) }
+}
+
+fn App.advance_to(edit self, take next: Game) {
+  @past.push(@game)
+  @switch_to(next)
+}
+
+fn App.switch_to(edit self, take game: Game) {
+  if game.turn != @game.turn and not game.is_over() {
+    @shapes = game.newcomer().shapes
+    @choose(0)
+  }
+
+  @game = game
+}

@@ -1,0 +1,48 @@
+test "what's held stays on the grid as it's moved, turned and swapped" {
+  var app = App.new(1)
+  app.toggle_stair()
+  app.move_by(each(-20, 20), each(-20, 20))
+  expect app.held_squares() is [0 | 11 | 96 | 107]
+  app.choose(2)
+  app.turn()
+  expect app.held_squares().size == 5
+}
+
+test "a room is built just where it's held, and the next family brings its own shapes" {
+  var app = App.new(1)
+  app.choose(1)
+  held = app.held_squares()
+  app.build()
+  expect app.game.layout.plan.rooms == [held]
+  expect app.shapes == app.game.arrivals[1].shapes and app.choice == 0
+}
+
+test "a refused room changes nothing" {
+  var app = App.new(1)
+  app.move_by(20, -20)
+  before = copy app
+  app.build()
+  expect app.prospect() is :refused(:outside_boot) and app == before
+}
+
+test "a stair doesn't use up the family's turn" {
+  var app = App.new(1)
+  app.turn()
+  turned = app.shapes
+  app.toggle_stair()
+  app.build()
+  expect app.game.turn == 0 and app.game.layout.stairs_left() == 5 and app.shapes == turned
+}
+
+test "rooms, stairs and sending a family away can all be undone" {
+  var app = App.new(1)
+  app.build()
+  app.send_away()
+  app.toggle_stair()
+  app.move_by(5, 0)
+  app.build()
+  app.undo()
+  expect app.game.turn == 2 and app.game.layout.stairs_left() == 6
+  for _ in 0..3 { app.undo() }
+  expect app.game == Game.new(1) and app.shapes == App.new(1).shapes
+}
