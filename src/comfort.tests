@@ -11,7 +11,7 @@ fn stacked() -> Layout {
 
 test "each neighbor and each stair is a noise, and a loud neighbor is two" {
   expect measure(stacked(), [:aglet, :welt, :inkle]).map(home => home.noise) == [1, 2, 3]
-  expect measure(stacked(), [:aglet, :hobnail, :inkle]).map(home => home.noise) == [2, 2, 4]
+  expect measure(stacked(), [:aglet, :hooper, :inkle]).map(home => home.noise) == [2, 2, 4]
 }
 
 test "rooms that meet at a corner don't hear each other" {
@@ -20,7 +20,7 @@ test "rooms that meet at a corner don't hear each other" {
     aa.
     ..b
     """)
-  expect noise(plan, [:aglet, :hobnail], 0) == 0
+  expect noise(plan, [:aglet, :hooper], 0) == 0
 }
 
 test "each wish is granted right up to its limit" {

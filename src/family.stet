@@ -6,34 +6,37 @@ pub table Wish | title: Str {
   short_climb  | "a short climb"
 }
 
-pub table Family | title: Str | wants_light: Bool | wants_quiet: Bool | wants_short_climb: Bool
+// A surname has six letters at most, to fit on a room that is two squares wide.
+pub table Family | surname: Str | wants_light: Bool | wants_quiet: Bool | wants_short_climb: Bool
     | is_loud: Bool {
-  aglet   | "Aglets"   | true  | false | false | false
-  bobbin  | "Bobbins"  | false | false | true  | true
-  cobble  | "Cobbles"  | true  | false | false | true
-  darner  | "Darners"  | true  | true  | false | false
-  fustian | "Fustians" | false | true  | false | false
-  gusset  | "Gussets"  | false | true  | true  | false
-  hobnail | "Hobnails" | true  | false | true  | true
-  inkle   | "Inkles"   | true  | true  | false | false
-  muslin  | "Muslins"  | false | true  | false | false
-  thimble | "Thimbles" | true  | false | true  | false
-  welt    | "Welts"    | false | false | true  | false
+  aglet  | "Aglet"  | true  | false | false | false
+  bobbin | "Bobbin" | false | false | true  | true
+  cobble | "Cobble" | true  | false | false | true
+  darner | "Darner" | true  | true  | false | false
+  fleece | "Fleece" | false | true  | false | false
+  gusset | "Gusset" | false | true  | true  | false
+  hooper | "Hooper" | true  | false | true  | true
+  inkle  | "Inkle"  | true  | true  | false | false
+  muslin | "Muslin" | false | true  | false | false
+  tassel | "Tassel" | true  | false | true  | false
+  welt   | "Welt"   | false | false | true  | false
 }
 
 pub table story(family: Family) -> Str {
-  :aglet   => "They grow geraniums in acorn cups."
-  :bobbin  => "So many children, they don't know what to do."
-  :cobble  => "They keep a cockerel, who must see the dawn."
-  :darner  => "Fine needlework, and easily startled."
-  :fustian => "Night watchmen, who sleep all day."
-  :gusset  => "Grandmother has sharp ears and bad knees."
-  :hobnail => "A brass band. Someone must carry the tuba."
-  :inkle   => "Three generations of poets, all blocked."
-  :muslin  => "The twins have only just dropped off."
-  :thimble => "Painters, forever lugging easels about."
-  :welt    => "The volunteer fire brigade."
+  :aglet  => "They grow geraniums in acorn cups."
+  :bobbin => "So many children, they don't know what to do."
+  :cobble => "They keep a cockerel, who must see the dawn."
+  :darner => "Fine needlework, and easily startled."
+  :fleece => "Night watchmen, who sleep all day."
+  :gusset => "Grandmother has sharp ears and bad knees."
+  :hooper => "A brass band. Someone must carry the tuba."
+  :inkle  => "Three generations of poets, all blocked."
+  :muslin => "The twins have only just dropped off."
+  :tassel => "Painters, forever lugging easels about."
+  :welt   => "The volunteer fire brigade."
 }
+
+pub fn Family.plural(self) -> Text { "{@surname}s" }
 
 pub fn Family.wants(self, wish: Wish) -> Bool {
   match wish {

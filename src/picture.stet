@@ -1,11 +1,14 @@
-// Draws the boot and what's in it. Every thing has its own characters as well as its own color, so
+// Draws the boot. Each thing in it has its own characters as well as its own color, so
 // that the game can be played without color.
 import extra/tui { Color, Frame, Style }
 import ./boot { Feature, Square }
+import ./comfort
+import ./daylight
+import ./layout { Layout }
 
 // In terminal cells. This size looks about square.
-const square_width = 4
-const square_height = 2
+pub const square_width = 4
+pub const square_height = 2
 
 // Where the boot's first square is on the screen.
 const left = 2
@@ -14,9 +17,14 @@ const top = 2
 const leather = Style { color: :numbered(130), background: :numbered(94) }
 const rubber = Style { color: :numbered(240) }
 const grass = Style { color: :numbered(70) }
-const gloom: Color = :numbered(233)
+const brass: Color = :numbered(220)
+const cotton: Color = :numbered(230)
+const wood: Color = :numbered(180)
+const footprint: Color = :numbered(120)
 
-fn corner(square: Square) -> (Int, Int) {
+const stair_art = ["╟──╢", "╟──╢"]
+
+pub fn corner(square: Square) -> (Int, Int) {
   (left + boot.column_of(square) * square_width, top + boot.row_of(square) * square_height)
 }
 
@@ -27,18 +35,52 @@ table feature_art(feature: Feature) -> [Str; 2] {
   :toe_hole           => ["    ", "   →"]
 }
 
-fn put_square(edit frame: Frame, square: Square, art: [Str], style: Style) {
+pub fn put_square(edit frame: Frame, square: Square, art: [Str], style: Style) {
   (x, y) = corner(square)
   for row, line in art { frame.put(x, y + row, line, style) }
 }
 
-pub fn draw_boot(edit frame: Frame) {
+table sunlit(light: daylight.Light) -> Color {
+  0    => :rgb(0, 0, 0)
+  1    => :rgb(30, 26, 24)
+  2    => :rgb(54, 46, 34)
+  3    => :rgb(100, 82, 36)
+  else => :rgb(140, 118, 44)
+}
+
+// Draws everything but the rooms, with footprints along a route.
+pub fn draw_boot(edit frame: Frame, layout: Layout, route: [Square]) {
   draw_leather(edit frame)
+  light = daylight.in_squares(layout.plan)
+  walks = layout.plan.shortest_walks()
   for square in 0..boot.square_count {
     feature = boot.feature(square)
     if not feature.is_inside { continue }
-    color: Color = if feature is :eyelet { :numbered(220) } else { :numbered(230) }
-    put_square(edit frame, square, feature_art(feature), Style { color, background: gloom })
+    (x, y) = corner(square)
+    style = Style {
+      color: if feature is :eyelet { brass } else { cotton },
+      background: sunlit(light[square]),
+    }
+
+    put_square(edit frame, square, feature_art(feature), style)
+    if layout.plan.stairs.has(square) {
+      put_square(edit frame, square, stair_art, Style {
+        ..style,
+        color: if feature is :eyelet { brass } else { wood },
+      })
+    } else if feature is :lining {
+      if light[square] >= comfort.least_light {
+        frame.put(x + 1, y, "·", Style { ..style, color: brass })
+      }
+
+      if not walks[square].is_empty() {
+        frame.put(x, y + 1, "▁▁▁▁", Style { ..style, color: wood })
+      }
+    }
+
+    if route.has(square) {
+      frame.put(x + 1, y + 1, "••", Style { ..style, color: footprint })
+    }
   }
 }
 

@@ -1,8 +1,89 @@
 // What the screen shows, and what each key does.
 import extra/term_ui as ui
+import extra/tui { Frame, Key, Style }
+import ./app { App, Prospect }
+import ./family { Family }
+import ./game { Game }
 import ./picture
+import ./room_picture
 
-pub fn show() {
-  ui.canvas((edit frame) => picture.draw_boot(edit frame))
+const allowed = Style { color: :numbered(16), background: :numbered(120) }
+const refused = Style { color: :numbered(231), background: :numbered(160) }
+
+// This runs several times for each key, so it changes the app only when a key is pressed.
+pub fn show(edit app: App) {
+  if app.game.is_over() {
+    ui.canvas((edit frame) => draw_game(edit frame, app.game))
+  } else {
+    ui.canvas((edit frame) => draw_held(edit frame, app, app.prospect()))
+    handle_building_keys(edit app)
+  }
+
+  if ui.is_pressed(:char('u')) { app.undo() }
   if ui.is_pressed(:char('q')) { ui.quit() }
+}
+
+fn is_either_pressed(key: Key, letter: Char) -> Bool {
+  ui.is_pressed(key) or ui.is_pressed(:char(letter))
+}
+
+fn handle_building_keys(edit app: App) {
+  if is_either_pressed(:left, 'h') { app.move_by(-1, 0) }
+  if is_either_pressed(:down, 'j') { app.move_by(0, 1) }
+  if is_either_pressed(:up, 'k') { app.move_by(0, -1) }
+  if is_either_pressed(:right, 'l') { app.move_by(1, 0) }
+  if ui.is_pressed(:char('1')) { app.choose(0) }
+  if ui.is_pressed(:char('2')) { app.choose(1) }
+  if ui.is_pressed(:char('3')) { app.choose(2) }
+  if ui.is_pressed(:char('r')) { app.turn() }
+  if ui.is_pressed(:char('s')) { app.toggle_stair() }
+  if is_either_pressed(:enter, ' ') { app.build() }
+  if ui.is_pressed(:char('x')) { app.send_away() }
+}
+
+// Shows the boot as it would be after building what's held, if that's allowed.
+fn draw_held(edit frame: Frame, app: App, prospect: Prospect) {
+  held = app.held_squares()
+  match prospect {
+    :allowed(next) if app.is_holding_stair => {
+      draw_game(edit frame, next)
+      picture.put_square(edit frame, held[0], ["╠══╣", "╠══╣"], allowed)
+    }
+    :allowed(next) => draw_game(edit frame, next, visitor: app.game.newcomer().family)
+    :refused(_) => {
+      draw_game(edit frame, app.game)
+      room_picture.draw_walls(edit frame, held, refused)
+      for square in held {
+        (x, y) = picture.corner(square)
+        frame.put(x + 1, y, "><", refused)
+      }
+    }
+  }
+}
+
+// A visitor is only trying a room out. It's highlighted, and so is its way out.
+fn draw_game(edit frame: Frame, game: Game, visitor: Family? = none) {
+  layout = game.layout
+  visited = game.residents.find_where(family => some(family) == visitor)
+  picture.draw_boot(
+    edit frame,
+    layout,
+    if visited is some(room) { layout.ways_out[room] } else { [] },
+  )
+  for household in game.households() {
+    room = game.residents.find(household.family) else continue
+    style = if some(room) == visited {
+      allowed
+    } else {
+      room_picture.family_style(household.family)
+    }
+
+    room_picture.draw_home(
+      edit frame,
+      layout.plan.rooms[room],
+      layout.ways_out[room][0],
+      household,
+      style,
+    )
+  }
 }

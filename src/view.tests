@@ -1,6 +1,29 @@
+fn render(edit session: ui.Session, edit app: App) -> Text {
+  session.render((edit provider) => with ui.View = edit provider { show(edit app) }).text()
+}
+
+fn screen_after(keys: Str) -> Text {
+  var app = App.new(1), session = ui.Session.new((80, 24))
+  session.send_keys(keys)
+  render(edit session, edit app)
+}
+
 test "the boot has eyelets, laces and two ways out" {
-  var session = ui.Session.new((80, 24))
-  screen = session.render((edit provider) => with ui.View = edit provider { show() }).text()
+  screen = screen_after("")
   expect screen.count("▗▀▀▖") == 4 and screen.contains("\u{2572}\u{2571}")
   expect screen.contains("↑↑") and screen.contains("→")
+}
+
+test "the held room shows its way out, or that it's refused" {
+  expect screen_after("").contains("▁••▁▁••▁") and not screen_after("").contains("><")
+  expect screen_after("k").count("><") == 3 and not screen_after("k").contains("••")
+}
+
+test "the arrows and Enter do the same as the letters and Space" {
+  expect screen_after("\x1b[A\x1b[C\x1b[C\x1b[B\x1b[D\r") == screen_after("klljh ")
+  expect screen_after("klljh ") != screen_after(" ")
+}
+
+test "s picks up a stair, and u takes it back" {
+  expect screen_after("s k").contains("╟──╢") and not screen_after("s ku").contains("╟──╢")
 }
