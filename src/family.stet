@@ -22,14 +22,14 @@ pub table Family | surname: Str | wants_light: Bool | wants_quiet: Bool | wants_
   welt   | "Welt"   | false | false | true  | false
 }
 
-pub table story(family: Family) -> Str {
+pub table Family.story(self) -> Str {
   :aglet  => "They grow geraniums in acorn cups."
-  :bobbin => "So many children, they don't know what to do."
-  :cobble => "They keep a cockerel, who must see the dawn."
+  :bobbin => "So many children! Whatever to do?"
+  :cobble => "Their cockerel has to see the dawn."
   :darner => "Fine needlework, and easily startled."
   :fleece => "Night watchmen, who sleep all day."
   :gusset => "Grandmother has sharp ears and bad knees."
-  :hooper => "A brass band. Someone must carry the tuba."
+  :hooper => "A brass band, with a very heavy tuba."
   :inkle  => "Three generations of poets, all blocked."
   :muslin => "The twins have only just dropped off."
   :tassel => "Painters, forever lugging easels about."

@@ -4,6 +4,7 @@ import extra/tui { Frame, Key, Style }
 import ./app { App, Prospect }
 import ./family { Family }
 import ./game { Game }
+import ./panels
 import ./picture
 import ./room_picture
 
@@ -15,7 +16,7 @@ pub fn show(edit app: App) {
   if app.game.is_over() {
     ui.canvas((edit frame) => draw_game(edit frame, app.game))
   } else {
-    ui.canvas((edit frame) => draw_held(edit frame, app, app.prospect()))
+    ui.canvas((edit frame) => draw_turn(edit frame, app))
     handle_building_keys(edit app)
   }
 
@@ -39,6 +40,22 @@ fn handle_building_keys(edit app: App) {
   if ui.is_pressed(:char('s')) { app.toggle_stair() }
   if is_either_pressed(:enter, ' ') { app.build() }
   if ui.is_pressed(:char('x')) { app.send_away() }
+}
+
+fn draw_turn(edit frame: Frame, app: App) {
+  prospect = app.prospect()
+  draw_held(edit frame, app, prospect)
+  panels.draw_title(edit frame, app.game)
+  panels.draw_newcomer(edit frame, app)
+  panels.draw_roster(
+    edit frame,
+    if prospect is :allowed(next) { next } else { app.game },
+    app.game.turn,
+  )
+  panels.draw_prospect(edit frame, app.game, prospect)
+  panels.draw_keys(edit frame, [
+    "←↓↑→ move", "123 shape", "r turn", "s stair", "Enter build", "u undo", "q quit",
+  ])
 }
 
 // Shows the boot as it would be after building what's held, if that's allowed.

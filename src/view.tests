@@ -27,3 +27,27 @@ test "the arrows and Enter do the same as the letters and Space" {
 test "s picks up a stair, and u takes it back" {
   expect screen_after("s k").contains("╟──╢") and not screen_after("s ku").contains("╟──╢")
 }
+
+test "the screen introduces the newcomers, and forecasts their home" {
+  screen = screen_after("2")
+  expect screen.contains("The Hoopers  want light and a short climb") and screen.contains("Loud!")
+  expect screen.contains("[2]") and screen.contains("It fits: +13.") and screen.contains("Score 0")
+  expect screen_after("").contains("> Hooper!    1✗    0    10✗")
+}
+
+test "the screen says why a room is refused" {
+  expect screen_after(" ").contains("The Hoopers already live there.")
+  expect screen_after(" jlll").contains("That would shut the Hoopers in.")
+}
+
+test "the screen counts the stairs, and lists who was sent away" {
+  expect screen_after("s l ").contains("Stairs 4")
+  expect screen_after("x").contains("Hooper!   sent away")
+}
+
+test "every family's story fits on the screen" {
+  turn = each(0..11)
+  family = Game.new(1).arrivals[turn].family
+  screen = screen_after("x".repeat(turn))
+  expect screen.contains(family.story()) and screen.contains("Loud!") == family.is_loud
+}

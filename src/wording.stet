@@ -1,0 +1,48 @@
+// What the game says to the player.
+import ./family { Wish }
+import ./game { Game }
+import ./layout { Refusal }
+
+pub fn wishes(list: [Wish]) -> Text { list.map(wish => wish.title).join(" and ") }
+
+pub fn refusal(game: Game, reason: Refusal) -> Text {
+  match reason {
+    :outside_boot => "That would poke through the leather."
+    :on_room(room) => "The {game.residents[room].plural()} already live there."
+    :on_stair => "There's a stair in the way."
+    :no_way_out => "They'd have no way out. A side wall needs a path, a lace or a stair beside it."
+    :shuts_in(room) => "That would shut the {game.residents[room].plural()} in."
+    :on_lace => "There's already a lace to climb there."
+    :no_stairs_left => "There are no stairs left. Press s to go back to the room."
+  }
+}
+
+// Says what a move would do to the families who are already housed, with the losses first.
+pub fn side_effects(before: Game, after: Game) -> List<Text> {
+  var losses = List<Text>(), gains = List<Text>()
+  later = after.households()
+  for i, household in before.households() {
+    if household.home is none { continue }
+    name = household.family.plural()
+    for wish in household.got() {
+      if not later[i].has(wish) {
+        losses.push("The {name} would lose their {wish.title.trim_prefix("a ")}.")
+      }
+    }
+
+    for wish in household.missed() {
+      if later[i].has(wish) { gains.push("The {name} would get {wish.title}.") }
+    }
+  }
+
+  losses + gains
+}
+
+pub fn forecast(before: Game, after: Game) -> Text {
+  change = after.score() - before.score()
+  headline = if after.turn == before.turn { "A stair fits here" } else { "It fits" }
+  points = if change == 0 { "" } else { ": {if change > 0 { "+" } else { "" }}{change}" }
+  effects = side_effects(before, after)
+  more = if effects.size > 1 { " (And {effects.size - 1} more.)" } else { "" }
+  "{headline}{points}. {effects.first() else ""}{more}"
+}

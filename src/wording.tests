@@ -1,0 +1,35 @@
+import ./boot
+import ./sketches { squares }
+
+// The Muslins, who want quiet, live beside the cuff.
+fn with_muslins() -> Game {
+  var game = Game.new(1)
+  while game.newcomer().family != :muslin { game.send_away() }
+  game.move_in(squares([(0, 0), (1, 0), (2, 0)]))
+  game
+}
+
+fn Game.after_stair(self, column: Int, row: Int) -> Game {
+  var next = copy self
+  next.build_stair(boot.square_at(column, row))
+  next
+}
+
+test "the forecast warns of what a family would lose" {
+  one_stair = with_muslins().after_stair(0, 1)
+  expect forecast(with_muslins(), one_stair).trim() == "A stair fits here."
+  expect forecast(one_stair, one_stair.after_stair(1, 1))
+    == "A stair fits here: -5. The Muslins would lose their quiet."
+}
+
+test "the forecast tells of what a family would gain" {
+  var game = Game.new(1)
+  game.build_stair(boot.square_at(7, 8))
+  game.move_in(squares([(8, 6), (8, 7), (9, 7)]))
+  expect forecast(game, game.after_stair(10, 8))
+    == "A stair fits here: +5. The Hoopers would get a short climb."
+}
+
+test "a refusal names the family that it protects" {
+  expect refusal(with_muslins(), :shuts_in(0)) == "That would shut the Muslins in."
+}
