@@ -13,6 +13,8 @@ pub type App {
   pub readonly shapes: [Shape; 3],
   pub readonly choice: Choice = 0,
   pub readonly is_holding_stair: Bool = false,
+  // Whether a finished game shows the boot in place of the score.
+  pub readonly is_admiring: Bool = false,
   // The top left corner of what's being held.
   column: Int = 0,
   row: Int = boot.rows - 1,
@@ -93,6 +95,10 @@ pub fn App.undo(edit self) {
   if @past.pop() is some(earlier) { @switch_to(earlier) }
 }
 
+pub fn App.toggle_admiring(edit self) { @is_admiring = not @is_admiring }
+
+pub fn App.next_game(self) -> App { App.new(@game.seed +% 1) }
+
 fn App.advance_to(edit self, take next: Game) {
   @past.push(@game)
   @switch_to(next)
@@ -105,4 +111,5 @@ fn App.switch_to(edit self, take game: Game) {
   }
 
   @game = game
+  @is_admiring = false
 }

@@ -1,9 +1,9 @@
 // The eleven families.
 
-pub table Wish | title: Str {
-  light        | "light"
-  quiet        | "quiet"
-  short_climb  | "a short climb"
+pub table Wish | noun: Str     | title: Str {
+  light        | "light"       | "light"
+  quiet        | "quiet"       | "quiet"
+  short_climb  | "short climb" | "a short climb"
 }
 
 // A surname has six letters at most, to fit on a room that is two squares wide.

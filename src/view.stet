@@ -7,6 +7,7 @@ import ./game { Game }
 import ./panels
 import ./picture
 import ./room_picture
+import ./score_sheet
 
 const allowed = Style { color: :numbered(16), background: :numbered(120) }
 const refused = Style { color: :numbered(231), background: :numbered(160) }
@@ -14,7 +15,9 @@ const refused = Style { color: :numbered(231), background: :numbered(160) }
 // This runs several times for each key, so it changes the app only when a key is pressed.
 pub fn show(edit app: App) {
   if app.game.is_over() {
-    ui.canvas((edit frame) => draw_game(edit frame, app.game))
+    ui.canvas((edit frame) => draw_ending(edit frame, app))
+    if ui.is_pressed(:tab) { app.toggle_admiring() }
+    if ui.is_pressed(:char('n')) { app = app.next_game() }
   } else {
     ui.canvas((edit frame) => draw_turn(edit frame, app))
     handle_building_keys(edit app)
@@ -40,6 +43,19 @@ fn handle_building_keys(edit app: App) {
   if ui.is_pressed(:char('s')) { app.toggle_stair() }
   if is_either_pressed(:enter, ' ') { app.build() }
   if ui.is_pressed(:char('x')) { app.send_away() }
+}
+
+fn draw_ending(edit frame: Frame, app: App) {
+  if app.is_admiring {
+    draw_game(edit frame, app.game)
+    panels.draw_roster(edit frame, app.game, app.game.turn)
+  } else {
+    score_sheet.draw(edit frame, app.game)
+  }
+
+  panels.draw_title(edit frame, app.game)
+  other_page = if app.is_admiring { "Tab see the score" } else { "Tab see the boot" }
+  panels.draw_keys(edit frame, [other_page, "n next game", "u undo", "q quit"])
 }
 
 fn draw_turn(edit frame: Frame, app: App) {

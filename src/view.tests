@@ -51,3 +51,17 @@ test "every family's story fits on the screen" {
   screen = screen_after("x".repeat(turn))
   expect screen.contains(family.story()) and screen.contains("Loud!") == family.is_loud
 }
+
+test "the score follows the eleventh family, and Tab shows the boot again" {
+  ended = " " + "x".repeat(10)
+  expect screen_after(ended).contains("Final score 11")
+  expect screen_after(ended + " xsr\r") == screen_after(ended)
+  expect screen_after(ended + "\t").contains("↑↑")
+  expect screen_after(ended + "\t\t") == screen_after(ended)
+  expect screen_after(ended + "\tux") == screen_after(ended)
+}
+
+test "n starts the next game, but only once this one is over" {
+  expect screen_after(" n") == screen_after(" ")
+  expect screen_after("x".repeat(11) + "nu").contains("Game 2")
+}

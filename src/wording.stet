@@ -25,9 +25,7 @@ pub fn side_effects(before: Game, after: Game) -> List<Text> {
     if household.home is none { continue }
     name = household.family.plural()
     for wish in household.got() {
-      if not later[i].has(wish) {
-        losses.push("The {name} would lose their {wish.title.trim_prefix("a ")}.")
-      }
+      if not later[i].has(wish) { losses.push("The {name} would lose their {wish.noun}.") }
     }
 
     for wish in household.missed() {
