@@ -1,7 +1,7 @@
 // What the player is holding, and what they can do with it. This knows nothing of the screen.
 import ./boot
 import ./game { Game }
-import ./layout { Refusal }
+import ./layout { Layout, Refusal }
 import ./plan { Room }
 import ./shape { Shape }
 
@@ -15,6 +15,8 @@ pub type App {
   pub readonly is_holding_stair: Bool = false,
   // Whether a finished game shows the boot in place of the score.
   pub readonly is_admiring: Bool = false,
+  // Whether the player has just looked for a place for this shape, and there was none.
+  pub readonly fits_nowhere: Bool = false,
   // The top left corner of what's being held.
   column: Int = 0,
   row: Int = boot.rows - 1,
@@ -27,7 +29,7 @@ pub type Prospect = allowed(Game) | refused(Refusal)
 pub fn App.new(seed: u32) -> App {
   game = Game.new(seed)
   var app = App { shapes: game.newcomer().shapes, game }
-  app.keep_on_grid()
+  app.settle()
   app
 }
 
@@ -37,7 +39,9 @@ fn App.held_shape(self) -> Shape {
 
 pub fn App.held_squares(self) -> Room { @held_shape().at(@column, @row) }
 
-fn App.keep_on_grid(edit self) {
+// Follows every change to what's held, or to the game.
+fn App.settle(edit self) {
+  @fits_nowhere = false
   held = @held_shape()
   @column = @column.clamp(0, boot.columns - held.width)
   @row = @row.clamp(0, boot.rows - held.height)
@@ -46,24 +50,54 @@ fn App.keep_on_grid(edit self) {
 pub fn App.move_by(edit self, columns: Int, rows: Int) {
   @column += columns
   @row += rows
-  @keep_on_grid()
+  @settle()
 }
 
 pub fn App.choose(edit self, choice: Choice) {
   @choice = choice
   @is_holding_stair = false
-  @keep_on_grid()
+  @settle()
 }
 
 pub fn App.turn(edit self) {
   if @is_holding_stair { return }
   @shapes[@choice] = @shapes[@choice].turned()
-  @keep_on_grid()
+  @settle()
 }
 
 pub fn App.toggle_stair(edit self) {
   @is_holding_stair = not @is_holding_stair
-  @keep_on_grid()
+  @settle()
+}
+
+// Moves the chosen shape to the next place where it's allowed, in reading order, and turns it each
+// time that it has been all through the boot.
+pub fn App.find_place(edit self) {
+  @choose(@choice)
+  var trial = copy @shapes[@choice], first: Int = boot.square_at(@column, @row) + 1
+  for _ in 0..=4 {
+    if first_place(@game.layout, trial, first) is some((column, row)) {
+      (@column, @row) = (column, row)
+      @shapes[@choice] = trial
+      return
+    }
+
+    trial = trial.turned()
+    first = 0
+  }
+
+  @fits_nowhere = true
+}
+
+fn first_place(layout: Layout, trial: Shape, first: Int) -> (Int, Int)? {
+  for square in first..boot.square_count {
+    (column, row) = (boot.column_of(square), boot.row_of(square))
+    if column + trial.width > boot.columns or row + trial.height > boot.rows { continue }
+    _ = layout.with_room(trial.at(column, row)) catch _ { continue }
+    return (column, row)
+  }
+
+  none
 }
 
 pub fn App.prospect(self) -> Prospect {
@@ -112,4 +146,5 @@ fn App.switch_to(edit self, take game: Game) {
 
   @game = game
   @is_admiring = false
+  @settle()
 }

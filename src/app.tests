@@ -46,3 +46,25 @@ test "rooms, stairs and sending a family away can all be undone" {
   for _ in 0..3 { app.undo() }
   expect app.game == Game.new(1) and app.shapes == App.new(1).shapes
 }
+
+test "finding a place visits every allowed one, and no other" {
+  var app = App.new(1)
+  app.build()
+  app.choose(each(0, 1, 2))
+  var by_hand = Set<Room>(), found = Set<Room>()
+  for _ in 0..4 {
+    app.turn()
+    for square in 0..108 {
+      app.move_by(-20, -20)
+      app.move_by(square % 12, square / 12)
+      if app.prospect() is :allowed(_) { by_hand.add(app.held_squares()) }
+    }
+  }
+
+  for _ in 0..by_hand.size {
+    app.find_place()
+    found.add(app.held_squares())
+  }
+
+  expect found == by_hand and found.size > 10
+}

@@ -104,10 +104,11 @@ fn append_measure(edit frame: Frame, household: Household, wish: Wish) {
   frame.append("{amount}".pad_start(5) + mark, style)
 }
 
-pub fn draw_prospect(edit frame: Frame, game: Game, prospect: Prospect) {
+pub fn draw_prospect(edit frame: Frame, app: App, prospect: Prospect) {
+  if app.fits_nowhere { return frame.put(1, message_row, wording.fits_nowhere, bad) }
   match prospect {
-    :allowed(next) => frame.put(1, message_row, wording.forecast(game, next), bold)
-    :refused(reason) => frame.put(1, message_row, wording.refusal(game, reason), bad)
+    :allowed(next) => frame.put(1, message_row, wording.forecast(app.game, next), bold)
+    :refused(reason) => frame.put(1, message_row, wording.refusal(app.game, reason), bad)
   }
 }
 

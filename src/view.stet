@@ -40,6 +40,7 @@ fn handle_building_keys(edit app: App) {
   if ui.is_pressed(:char('2')) { app.choose(1) }
   if ui.is_pressed(:char('3')) { app.choose(2) }
   if ui.is_pressed(:char('r')) { app.turn() }
+  if ui.is_pressed(:char('f')) { app.find_place() }
   if ui.is_pressed(:char('s')) { app.toggle_stair() }
   if is_either_pressed(:enter, ' ') { app.build() }
   if ui.is_pressed(:char('x')) { app.send_away() }
@@ -68,9 +69,9 @@ fn draw_turn(edit frame: Frame, app: App) {
     if prospect is :allowed(next) { next } else { app.game },
     app.game.turn,
   )
-  panels.draw_prospect(edit frame, app.game, prospect)
+  panels.draw_prospect(edit frame, app, prospect)
   panels.draw_keys(edit frame, [
-    "←↓↑→ move", "123 shape", "r turn", "s stair", "Enter build", "u undo", "q quit",
+    "←↓↑→ move", "123 shape", "r turn", "f find", "s stair", "Enter build", "u undo", "q quit",
   ])
 }
 

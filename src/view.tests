@@ -65,3 +65,9 @@ test "n starts the next game, but only once this one is over" {
   expect screen_after(" n") == screen_after(" ")
   expect screen_after("x".repeat(11) + "nu").contains("Game 2")
 }
+
+test "f says when a shape fits nowhere, until something changes" {
+  crowded = "3f ".repeat(10) + "f"
+  expect screen_after(crowded).contains("fits nowhere")
+  expect not screen_after(crowded + each("1", "s", "x", "u")).contains("fits nowhere")
+}

@@ -3,6 +3,9 @@ import ./family { Wish }
 import ./game { Game }
 import ./layout { Refusal }
 
+pub const fits_nowhere =
+  "This shape fits nowhere. Try another, add a stair, or send them away with x."
+
 pub fn wishes(list: [Wish]) -> Text { list.map(wish => wish.title).join(" and ") }
 
 pub fn refusal(game: Game, reason: Refusal) -> Text {
