@@ -13,6 +13,7 @@ pub type App {
   pub readonly shapes: [Shape; 3],
   pub readonly choice: Choice = 0,
   pub readonly is_holding_stair: Bool = false,
+  pub readonly is_reading_help: Bool = false,
   // Whether a finished game shows the boot in place of the score.
   pub readonly is_admiring: Bool = false,
   // Whether the player has just looked for a place for this shape, and there was none.
@@ -129,6 +130,7 @@ pub fn App.undo(edit self) {
   if @past.pop() is some(earlier) { @switch_to(earlier) }
 }
 
+pub fn App.toggle_help(edit self) { @is_reading_help = not @is_reading_help }
 pub fn App.toggle_admiring(edit self) { @is_admiring = not @is_admiring }
 
 pub fn App.next_game(self) -> App { App.new(@game.seed +% 1) }

@@ -37,6 +37,7 @@ fn run_on_screen(edit app: App) -> ui.Ending {
 fn main() -> u8 {
   options = cli.read<Options>("boot") catch e { return cli.report(e) }
   var app = App.new(options.seed else u32(Random.below(random_seeds)))
+  app.toggle_help()
   ending = run_on_screen(edit app) catch e {
     return io.report(1, "boot: can't use the terminal: {e}")
   }

@@ -4,27 +4,51 @@ import extra/tui { Frame, Key, Style }
 import ./app { App, Prospect }
 import ./family { Family }
 import ./game { Game }
+import ./help
 import ./panels
 import ./picture
 import ./room_picture
 import ./score_sheet
+
+const page_columns = 80
+const page_rows = 24
 
 const allowed = Style { color: :numbered(16), background: :numbered(120) }
 const refused = Style { color: :numbered(231), background: :numbered(160) }
 
 // This runs several times for each key, so it changes the app only when a key is pressed.
 pub fn show(edit app: App) {
-  if app.game.is_over() {
-    ui.canvas((edit frame) => draw_ending(edit frame, app))
-    if ui.is_pressed(:tab) { app.toggle_admiring() }
-    if ui.is_pressed(:char('n')) { app = app.next_game() }
-  } else {
-    ui.canvas((edit frame) => draw_turn(edit frame, app))
-    handle_building_keys(edit app)
+  ui.with_size((columns, rows) => {
+    if columns < page_columns or rows < page_rows {
+      ui.text(
+        "This boot is a size {page_columns} by {page_rows}. Enlarge the terminal, or press q to quit."
+      )
+    } else {
+      ui.canvas(
+        (edit frame) => frame.put_frame(
+          (columns - page_columns) / 2,
+          (rows - page_rows) / 2,
+          page(app),
+        )
+      )
+      handle_keys(edit app)
+    }
+  })
+
+  if ui.is_pressed(:char('q')) { ui.quit() }
+}
+
+fn handle_keys(edit app: App) {
+  if ui.is_pressed(:char('?')) { return app.toggle_help() }
+  if app.is_reading_help {
+    if is_either_pressed(:enter, ' ') or ui.is_pressed(:escape) { app.toggle_help() }
+    return
   }
 
-  if ui.is_pressed(:char('u')) { app.undo() }
-  if ui.is_pressed(:char('q')) { ui.quit() }
+  if ui.is_pressed(:char('u')) { return app.undo() }
+  if not app.game.is_over() { return handle_building_keys(edit app) }
+  if ui.is_pressed(:tab) { app.toggle_admiring() }
+  if ui.is_pressed(:char('n')) { app = app.next_game() }
 }
 
 fn is_either_pressed(key: Key, letter: Char) -> Bool {
@@ -44,6 +68,20 @@ fn handle_building_keys(edit app: App) {
   if ui.is_pressed(:char('s')) { app.toggle_stair() }
   if is_either_pressed(:enter, ' ') { app.build() }
   if ui.is_pressed(:char('x')) { app.send_away() }
+}
+
+fn page(app: App) -> Frame {
+  var frame = Frame.new((page_columns, page_rows))
+  if app.is_reading_help {
+    help.draw(edit frame)
+    panels.draw_keys(edit frame, ["Enter play"])
+  } else if app.game.is_over() {
+    draw_ending(edit frame, app)
+  } else {
+    draw_turn(edit frame, app)
+  }
+
+  frame
 }
 
 fn draw_ending(edit frame: Frame, app: App) {
@@ -71,7 +109,7 @@ fn draw_turn(edit frame: Frame, app: App) {
   )
   panels.draw_prospect(edit frame, app, prospect)
   panels.draw_keys(edit frame, [
-    "←↓↑→ move", "123 shape", "r turn", "f find", "s stair", "Enter build", "u undo", "q quit",
+    "←↓↑→ move", "123 shape", "r turn", "f find", "s stair", "Enter build", "u undo", "? help",
   ])
 }
 

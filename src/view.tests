@@ -71,3 +71,24 @@ test "f says when a shape fits nowhere, until something changes" {
   expect screen_after(crowded).contains("fits nowhere")
   expect not screen_after(crowded + each("1", "s", "x", "u")).contains("fits nowhere")
 }
+
+test "? shows the rules, and no key builds behind them" {
+  screen = screen_after("?")
+  expect screen.contains("Nobody jumps.") and screen.contains("send them away")
+  expect screen_after("?xlu" + each("?", " ", "\r")) == screen_after("")
+}
+
+test "a terminal that's too small pauses the game, and can still quit" {
+  var app = App.new(1), session = ui.Session.new(each((79, 24), (80, 23), (30, 5)))
+  _ = render(edit session, edit app)
+  session.send_keys(" ")
+  expect render(edit session, edit app).contains("80") and app == App.new(1)
+  session.send_keys("q")
+  _ = render(edit session, edit app)
+  expect session.has_quit()
+}
+
+test "a large terminal has the game in the middle" {
+  var app = App.new(1), session = ui.Session.new((100, 30))
+  expect render(edit session, edit app).lines()[3].starts_with(" ".repeat(11) + "Eleven")
+}

@@ -29,6 +29,8 @@ fn main() {
   :started(child) = exec.start(program, options) else panic("it didn't start")
   terminal = Exec.stream(child, :input) else panic("it has no terminal")
   var screen = tui.Pane.new(80, 24, 0)
+  wait_for(terminal, edit screen, "A giant has lost a boot")
+  terminal.add("\r".bytes)
   wait_for(terminal, edit screen, "↑↑")
   terminal.add("q".bytes)
 
