@@ -13,8 +13,9 @@ import ./score_sheet
 const page_columns = 80
 const page_rows = 24
 
-const allowed = Style { color: :numbered(16), background: :numbered(120) }
-const refused = Style { color: :numbered(231), background: :numbered(160) }
+// These are reversed so that what's held stands out on a terminal with no color.
+const allowed = Style { color: :numbered(120), background: :numbered(16), reverse: true }
+const refused = Style { color: :numbered(160), background: :numbered(231), reverse: true }
 
 // This runs several times for each key, so it changes the app only when a key is pressed.
 pub fn show(edit app: App) {

@@ -92,3 +92,11 @@ test "a large terminal has the game in the middle" {
   var app = App.new(1), session = ui.Session.new((100, 30))
   expect render(edit session, edit app).lines()[3].starts_with(" ".repeat(11) + "Eleven")
 }
+
+test "the held room stands out without color" {
+  var app = App.new(1)
+  app.build()
+  app.find_place()
+  held = ui.highlighted_text(page(app))
+  expect held.contains("Welt") and not held.contains("Hooper")
+}
