@@ -13,3 +13,15 @@
 5. Every home has some daylight.
 6. I can't build more stairs than I was given.
 7. The score lists all eleven households, and judges each by the boot as it ends up, not as it was when they moved in.
+
+## Other rules
+- A room needs nothing under it. It can be turned, but not mirrored.
+- Each family is offered one room of three squares, one of four and one of five. Its wishes are the same in every game, and the game's number decides the order of arrival and the shapes.
+- A room may cover a lace or an exit, which is then no use to anyone, including its own family.
+- A family can stand on top of a lace or a stair, or on its own roof. Nobody jumps, drops, or leaves by an eyelet.
+- A stair can go on any free square that has no lace, even in midair. It blocks no light, and only undo takes it back.
+- Squares that meet only at a corner pass no light or noise.
+- The game ends as soon as the eleventh family is housed or sent away. Spare stairs score nothing.
+- Undo goes back as far as the first family, even from the final score.
+- The next game has the next number. Nothing is saved, and q doesn't ask first.
+- While the terminal is too small, the game waits.

@@ -12,7 +12,7 @@ data Options {
   seed: u32?,  // play the game that has this number
 }
 
-Options is cli.Cli
+Options is cli.Cli { seed as "GAME" }
 
 // A random seed is short, so that it's easy to pass on to a friend.
 const random_seeds = 1_000_000

@@ -100,3 +100,20 @@ test "the held room stands out without color" {
   held = ui.highlighted_text(page(app))
   expect held.contains("Welt") and not held.contains("Hooper")
 }
+
+test "no run of keys breaks the game, and undo leads all the way back" (
+  seed: u32,
+  choices: [u8; 12],
+) {
+  keys = [
+    "f ", "2f ", "3f ", "s ", " ", "xxx", "r", "u", "n", "\t", "?", "hhhh", "jjj", "kkk", "llll",
+  ]
+  var app = App.new(seed), session = ui.Session.new((80, 24))
+  for choice in choices {
+    session.send_keys(keys[choice % keys.size])
+    expect render(edit session, edit app).contains("Eleven Families")
+  }
+
+  for _ in 0..11 + 6 { app.undo() }
+  expect app.game == Game.new(app.game.seed)
+}

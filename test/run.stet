@@ -1,11 +1,15 @@
-// Types into the built program, PROGRAM, on a terminal of its own, and checks what it draws.
-//
-// Keep this to starting, a key or two and quitting. Test whole screens with a ui.Session.
+// Plays a whole game in the built program, PROGRAM, on a terminal of its own.
 import exec
 import net
 import settings
 import tasks
 import extra/tui
+
+// The keys that position a stair, and then each of the eleven rooms, in game 1.
+const moves: List<Text> = [
+  "sllllllj", "srhhkkkkkk", "rhhhjj", "llljjj", "hhhhkkkkk", "rllljjj", "llllljjj", "hhhkkkk",
+  "llljj", "rhhhhhhhhkkk", "3rjjjj", "kkkkkk",
+]
 
 // Plays the program's output on `screen`, which is a terminal emulator, until that shows `text`.
 fn wait_for(terminal: net.Conn, edit screen: tui.Pane, text: Str) {
@@ -25,13 +29,15 @@ fn main() {
     input_permit: exec.any_input(),
   }
 
-  // To pass arguments, write "{program} ARG" in place of `program`.
-  :started(child) = exec.start(program, options) else panic("it didn't start")
+  :started(child) = exec.start("{program} 1", options) else panic("it didn't start")
   terminal = Exec.stream(child, :input) else panic("it has no terminal")
   var screen = tui.Pane.new(80, 24, 0)
   wait_for(terminal, edit screen, "A giant has lost a boot")
   terminal.add("\r".bytes)
   wait_for(terminal, edit screen, "↑↑")
+  for keys in moves { terminal.add("{keys}\r".bytes) }
+  wait_for(terminal, edit screen, "11 of 11 families housed, 13 of 16 wishes granted")
+  wait_for(terminal, edit screen, "Final score 190")
   terminal.add("q".bytes)
 
   // Read to the end, since it can't end while the terminal's buffer is full.
