@@ -50,11 +50,9 @@ pub fn in_rooms(layout: Layout) -> List<Light> {
   claim every light in result { light > 0 }
 
   squares = in_squares(layout.plan)
-  prove every i, room in layout.plan.rooms { in_room(squares, room) > 0 } by {
-    prove layout.plan.is_way_out(room, layout.ways_out[i])
-    prove squares[layout.ways_out[i][0]] > 0
-  }
 
+  // Light follows each family's way out back to its doorstep.
+  prove every route in layout.ways_out { squares[route[0]] > 0 }
   layout.plan.rooms.map(room => in_room(squares, room))
 }
 

@@ -53,7 +53,6 @@ pub fn Layout.with_room(self, room: Room) -> Layout {
   claim if succeeds { result.plan == wanted }
 
   plan = @plan.with_room(room)
-  prove plan.rooms[@plan.rooms.size] == room
   for square in room {
     if @obstacle(square) is some(refusal) { fail refusal }
   }

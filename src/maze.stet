@@ -25,27 +25,17 @@ pub fn Maze.shortest_routes(self) -> List<List<Square>> {
 
   var routes = List<List<Square>>()
   for square in 0..square_count {
-    invariant routes.size == square
-    invariant every start, route in routes {
-      if @is_goal[start] { route.size == 1 and route[0] == start } else { route.is_empty() }
-    }
-
     routes.push(if @is_goal[square] { [square] } else { [] })
   }
 
   while @find_shortcut(routes) is some((from, to)) {
-    invariant routes.size == square_count
-    invariant every start, route in routes {
-      if @is_goal[start] { route.size == 1 }
-    }
-
+    // Every route is a real one all along. They're the shortest once no shortcut is left.
     invariant every start, route in routes {
       route.is_empty() or (route[0] == start and @leads_to_goal(route))
     }
 
     var shorter: List<Square> = [from]
     shorter.extend(routes[to])
-    prove @leads_to_goal(shorter)
     routes[from] = shorter
   }
 
@@ -68,10 +58,6 @@ fn Maze.find_shortcut(self, routes: [List<Square>]) -> (Square, Square)? {
   claim if result is none { @has_no_shortcut(routes) }
 
   for from in 0..square_count {
-    invariant every done in 0..from {
-      every to in @steps[done] { not is_shortcut(routes[done], routes[to]) }
-    }
-
     if @steps[from].first_where(next => is_shortcut(routes[from], routes[next])) is some(to) {
       return (from, to)
     }
@@ -100,8 +86,5 @@ proof fn nothing_is_shorter(maze: Maze, routes: [List<Square>], other: [Square])
 
   claim 0 < routes[other[0]].size <= other.size
 
-  if other.size > 1 {
-    nothing_is_shorter(maze, routes, other[1..])
-    prove maze.steps[other[0]].has(other[1])
-  }
+  if other.size > 1 { nothing_is_shorter(maze, routes, other[1..]) }
 }

@@ -79,13 +79,8 @@ pub fn Plan.ways_out(self) -> List<Route> {
   var found = List<Route>()
   for at, room in @rooms {
     invariant found.size == at
-    invariant every i, route in found {
-      if route.is_empty() { @is_shut_in(@rooms[i]) } else { @is_shortest_way_out(@rooms[i], route) }
-    }
 
-    best = shortest_from_door(walks, room)
-    prove if best.is_empty() { @is_shut_in(room) } else { @is_shortest_way_out(room, best) }
-    found.push(best)
+    found.push(shortest_from_door(walks, room))
   }
 
   found
@@ -121,19 +116,13 @@ pub fn Plan.shortest_walks(self) -> List<Route> {
 fn Plan.walkways(self) -> Maze {
   claim every route: [Square] { result.leads_to_goal(route) == @leads_outside(route) }
 
-  walkways = Maze {
+  Maze {
     is_goal: List.filled_by(
       square_count,
       square => boot.feature(square).is_exit and @has_footing(square),
     ),
     steps: List.filled_by(square_count, from => @steps_from(from)),
   }
-
-  prove every from: Square {
-    every to: Square { walkways.steps[from].has(to) == @can_step(from, to) }
-  }
-
-  walkways
 }
 
 fn Plan.steps_from(self, from: Square) -> List<Square> {
