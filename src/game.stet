@@ -3,7 +3,7 @@ import random
 import ./boot { Square }
 import ./comfort { Household }
 import ./family { Family }
-import ./layout { Layout }
+import ./layout { Layout, is_legal }
 import ./plan { Room }
 import ./shape { Shape }
 
@@ -49,8 +49,11 @@ pub fn Game.newcomer(self) -> Arrival {
 pub fn Game.move_in(edit self, room: Room) {
   require not @is_over()
   claim if fails { identical(self, old self) }
+  claim succeeds == is_legal((old @layout).plan.with_room(room))
   claim if succeeds {
-    @layout.plan == (old @layout).plan.with_room(room) and @turn == old @turn + 1
+    @layout.plan == (old @layout).plan.with_room(room)
+      and @residents == old @residents + [@arrivals[old @turn].family]
+      and @turn == old @turn + 1
   }
 
   family = @newcomer().family

@@ -11,7 +11,7 @@ pub type Layout { pub readonly plan: Plan, pub readonly ways_out: List<Route> }
   claim every i, room in @plan.rooms { @plan.is_shortest_way_out(room, @ways_out[i]) }
 
 // Every room is inside the boot, and shares no square with a stair or another room.
-pub spec fn fits(plan: Plan) -> Bool {
+spec fn fits(plan: Plan) -> Bool {
   every i, room in plan.rooms {
     every square in room {
       boot.feature(square).is_inside
@@ -19,6 +19,10 @@ pub spec fn fits(plan: Plan) -> Bool {
         and every j in 0..i { not plan.rooms[j].has(square) }
     }
   }
+}
+
+pub spec fn is_legal(plan: Plan) -> Bool {
+  fits(plan) and every room in plan.rooms { not plan.is_shut_in(room) }
 }
 
 pub type Refusal =
@@ -49,7 +53,7 @@ pub fn Layout.obstacle(self, square: Square) -> Refusal? {
 
 pub fn Layout.with_room(self, room: Room) -> Layout {
   spec wanted = @plan.with_room(room)
-  claim succeeds == (fits(wanted) and every home in wanted.rooms { not wanted.is_shut_in(home) })
+  claim succeeds == is_legal(wanted)
   claim if succeeds { result.plan == wanted }
 
   plan = @plan.with_room(room)
