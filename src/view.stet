@@ -109,8 +109,16 @@ fn draw_turn(edit frame: Frame, app: App) {
     app.game.turn,
   )
   panels.draw_prospect(edit frame, app, prospect)
+  swap_key = if app.is_holding_stair { "s room " } else { "s stair" }
   panels.draw_keys(edit frame, [
-    "←↓↑→ move", "123 shape", "r turn", "f find", "s stair", "Enter build", "u undo", "? help",
+    "←↓↑→ move",
+    "123 shape",
+    "r turn",
+    "f find",
+    swap_key,
+    "Enter build",
+    "u undo",
+    "? help",
   ])
 }
 

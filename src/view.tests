@@ -25,6 +25,7 @@ test "the arrows and Enter do the same as the letters and Space" {
 }
 
 test "s picks up a stair, and u takes it back" {
+  expect screen_after("s ").contains("s room") and screen_after("s s").contains("s stair")
   expect screen_after("s k").contains("╟──╢") and not screen_after("s ku").contains("╟──╢")
 }
 
