@@ -17,6 +17,8 @@
 ## Other rules
 - A room needs nothing under it. It can be turned, but not mirrored.
 - Each family is offered one room of three squares, one of four and one of five. Its wishes are the same in every game, and the game's number decides the order of arrival and the shapes.
+- The Aglets, Cobbles, Darners, Hoopers, Inkles and Tassels want light. The Darners, Fleeces, Gussets, Inkles and Muslins want quiet. The Bobbins, Gussets, Hoopers, Tassels and Welts want a short climb.
+- The Bobbins, Cobbles and Hoopers are loud.
 - A room may cover a lace or an exit, which is then no use to anyone, including its own family.
 - A family can stand on top of a lace or a stair, or on its own roof. Nobody jumps, drops, or leaves by an eyelet.
 - A stair can go on any free square that has no lace, even in midair. It blocks no light, and only undo takes it back.

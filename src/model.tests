@@ -22,6 +22,12 @@ const bare_boot: Text = [
   "              ",
 ].join("")
 
+// These are written out from NOTES.md, so that the model doesn't follow a slip in the game's table.
+const want_light: List<Family> = [:aglet, :cobble, :darner, :hooper, :inkle, :tassel]
+const want_quiet: List<Family> = [:darner, :fleece, :gusset, :inkle, :muslin]
+const want_short_climb: List<Family> = [:bobbin, :gusset, :hooper, :tassel, :welt]
+const loud: List<Family> = [:bobbin, :cobble, :hooper]
+
 const directions = [-1, 1, -width, width]
 const unreachable = 999
 
@@ -80,16 +86,16 @@ fn Model.comfort(self, family: Family) -> Comfort? {
     }
   }
 
-  noise = stairs.size + neighbors.size + neighbors.count(other => other.is_loud)
+  noise = stairs.size + neighbors.size + neighbors.count(other => loud.has(other))
   Comfort { squares, light, noise, climb }
 }
 
 fn Model.points(self, family: Family) -> Int {
   home = @comfort(family) else return 0
   wishes = [
-    family.wants_light and home.light >= 3,
-    family.wants_quiet and home.noise <= 1,
-    family.wants_short_climb and home.climb <= 4,
+    want_light.has(family) and home.light >= 3,
+    want_quiet.has(family) and home.noise <= 1,
+    want_short_climb.has(family) and home.climb <= 4,
   ]
   5 + 2 * home.squares + 5 * wishes.count(is_met => is_met)
 }
@@ -109,6 +115,14 @@ fn Model.build_stair(edit self, at: Int) -> Bool {
 
   @things[at] = :stair
   true
+}
+
+test "each family has the wishes that the notes give it, and only three are loud" {
+  expect Family.all.size == 11
+  expect Family.all.filter(family => family.wants(:light)) == want_light
+  expect Family.all.filter(family => family.wants(:quiet)) == want_quiet
+  expect Family.all.filter(family => family.wants(:short_climb)) == want_short_climb
+  expect Family.all.filter(family => family.is_loud) == loud
 }
 
 // Returns how many families were housed.
