@@ -4,7 +4,7 @@ import ./boot { Square }
 import ./comfort { Household }
 import ./family { Family }
 import ./layout { Layout, is_legal }
-import ./plan { Room }
+import ./plan { Plan, Room }
 import ./shape { Shape }
 
 pub data Arrival { family: Family, shapes: [Shape; 3] }
@@ -21,19 +21,47 @@ pub type Game {
   claim @turn <= @arrivals.size
   claim @residents.size == @layout.plan.rooms.size
 
+  // Each of the eleven families arrives exactly once.
+  claim @arrivals.size == 11 and @arrivals.all_distinct(arrival => arrival.family)
+  claim every family: Family {
+    any arrival in @arrivals { arrival.family == family }
+  }
+
+  // A family lives in one room at most, and only once it has had its turn.
+  claim @residents.all_distinct(family => family)
+  claim every family in @residents {
+    any i in 0..@turn { @arrivals[i].family == family }
+  }
+
 pub fn Game.new(seed: u32) -> Game {
-  var rng = random.new(seed), families = Family.all.map(family => family)
-  rng.shuffle(edit families)
-  arrivals = families.map(family => Arrival {
-    family,
-    shapes: [
+  claim result.seed == seed and result.turn == 0 and result.layout.plan == Plan {}
+
+  var rng = random.new(seed)
+  families = order_of_arrival(edit rng)
+  var arrivals = List<Arrival>()
+  for at, family in families {
+    invariant arrivals.size == at and every i in 0..at { arrivals[i].family == families[i] }
+
+    shapes = [
       pick(edit rng, shape.small),
       pick(edit rng, shape.medium),
       pick(edit rng, shape.large),
-    ],
-  })
+    ]
+    arrivals.push(Arrival { family, shapes })
+  }
 
   Game { seed, arrivals, turn: 0, layout: Layout.new(), residents: [] }
+}
+
+fn order_of_arrival(edit rng: random.Rng) -> List<Family> {
+  claim result.size == 11 and result.all_distinct(family => family)
+  claim every family: Family { result.has(family) }
+
+  var families = Family.all.map(family => family)
+  spec listed = families
+  rng.shuffle(edit families)
+  proof permutation_distinct(families, listed, family => family)
+  families
 }
 
 fn pick(edit rng: random.Rng, shapes: [Shape]) -> Shape { shapes[rng.below(shapes.size)] }
@@ -56,6 +84,8 @@ pub fn Game.move_in(edit self, room: Room) {
       and @turn == old @turn + 1
   }
 
+  claim @seed == old @seed and identical(@arrivals, old @arrivals)
+
   family = @newcomer().family
   @layout = @layout.with_room(room)
   @residents.push(family)
@@ -63,13 +93,24 @@ pub fn Game.move_in(edit self, room: Room) {
 }
 
 pub fn Game.build_stair(edit self, square: Square) {
+  spec before = (old @layout).plan
   claim if fails { identical(self, old self) }
+  claim succeeds
+    == (before.stairs.size < 6 and before.is_open(square) and not before.is_ladder(square))
+  claim if succeeds {
+    @layout.plan.stairs == before.stairs + [square] and @layout.plan.rooms == before.rooms
+  }
+
+  // A stair takes nobody's turn.
+  claim identical(self, Game { ..old self, layout: @layout })
 
   @layout = @layout.with_stair(square)
 }
 
 pub fn Game.send_away(edit self) {
   require not @is_over()
+  claim identical(self, Game { ..old self, turn: old @turn + 1 })
+  claim not @residents.has(@arrivals[old @turn].family)
 
   @turn += 1
 }
