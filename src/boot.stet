@@ -51,6 +51,8 @@ pub fn square_at(column: Int, row: Int) -> Square {
 }
 
 pub fn is_beside(a: Square, b: Square) -> Bool {
+  claim result == (row_of(a) == row_of(b) and (column_of(a) - column_of(b)).abs() == 1)
+
   (a + 1 == b or b + 1 == a) and row_of(a) == row_of(b)
 }
 
@@ -58,6 +60,8 @@ pub fn is_just_above(upper: Square, lower: Square) -> Bool { upper + columns == 
 
 // Squares that only meet at a corner don't touch.
 pub fn touches(a: Square, b: Square) -> Bool {
+  claim result == ((column_of(a) - column_of(b)).abs() + (row_of(a) - row_of(b)).abs() == 1)
+
   is_beside(a, b) or is_just_above(a, b) or is_just_above(b, a)
 }
 
