@@ -23,11 +23,45 @@ pub fn Comfort.grants(self, wish: Wish) -> Bool {
   }
 }
 
+// Whether this is what the boot, as it stands, makes of the room that has this index.
+pub spec fn is_comfort_of(layout: Layout, residents: [Family], room: Int, home: Comfort) -> Bool {
+  0 <= room < layout.plan.rooms.size == residents.size
+    and home.squares == layout.plan.rooms[room].size
+    and daylight.is_light_of(layout.plan, layout.plan.rooms[room], home.light)
+    and home.noise == noise_heard(layout.plan, residents, room)
+    and home.climb == layout.ways_out[room].size
+}
+
+// This and the other specs spell out the README's numbers, so that they don't follow a slip in
+// the code's constants or helpers.
+spec fn noise_heard(plan: Plan, residents: [Family], room: Int) -> Int {
+  require 0 <= room < plan.rooms.size == residents.size
+
+  own = plan.rooms[room]
+  stairs = plan.stairs.count(stair => share_a_wall(own, [stair]))
+  stairs + range_list(0, residents.size).sum(other => {
+    if other == room or not share_a_wall(own, plan.rooms[other]) {
+      0
+    } else if residents[other].is_loud {
+      2
+    } else {
+      1
+    }
+  })
+}
+
+spec fn share_a_wall(ours: [Square], theirs: [Square]) -> Bool {
+  any their in theirs {
+    any our in ours { boot.touches(our, their) }
+  }
+}
+
 // Measures every home. The residents are in the same order as the layout's rooms.
 pub fn measure(layout: Layout, residents: [Family]) -> List<Comfort> {
   require residents.size == layout.plan.rooms.size
   claim result.size == residents.size
   claim every i, home in result { home.climb == layout.ways_out[i].size and home.light > 0 }
+  claim every i, home in result { is_comfort_of(layout, residents, i, home) }
 
   light = daylight.in_rooms(layout)
   List.filled_by(residents.size, i => Comfort {
@@ -40,6 +74,9 @@ pub fn measure(layout: Layout, residents: [Family]) -> List<Comfort> {
 
 // A neighbor counts once, however long the shared wall is. Stairs creak, but laces don't.
 fn noise(plan: Plan, residents: [Family], home: Size) -> Int {
+  require home < plan.rooms.size, residents.size == plan.rooms.size
+  claim result == noise_heard(plan, residents, home)
+
   room = plan.rooms[home]
   var total: Int = plan.stairs.count(stair => borders(room, stair))
   for other, neighbor in residents {

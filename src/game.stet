@@ -127,6 +127,19 @@ pub fn Game.households(self) -> List<Household> {
     }
   }
 
+  // Every room is some household's home, and is judged by the boot as it now stands.
+  claim every family in @residents {
+    any household in result { household.family == family }
+  }
+
+  claim every room, family in @residents {
+    every household in result {
+      if household.family == family {
+        household.home is some(home) and comfort.is_comfort_of(@layout, @residents, room, home)
+      }
+    }
+  }
+
   homes = comfort.measure(@layout, @residents)
   @arrivals.map(arrival => Household {
     family: arrival.family,
