@@ -92,12 +92,51 @@ fn borders(room: [Square], square: Square) -> Bool { room.any(own => boot.touche
 
 pub data Household { family: Family, home: Comfort? }
 
+// Whether the family asked for this, and has it.
+pub spec fn Household.enjoys(self, wish: Wish) -> Bool {
+  home = @home else return false
+  match wish {
+    :light => @family.wants_light and home.light >= 3
+    :quiet => @family.wants_quiet and home.noise <= 1
+    :short_climb => @family.wants_short_climb and home.climb <= 4
+  }
+}
+
+pub spec fn Household.earnings(self) -> Int {
+  home = @home else return 0
+  5
+    + 2 * home.squares
+    + 5 * (Int(@enjoys(:light)) + Int(@enjoys(:quiet)) + Int(@enjoys(:short_climb)))
+}
+
 pub fn Household.has(self, wish: Wish) -> Bool { @home is some(home) and home.grants(wish) }
 
-pub fn Household.got(self) -> List<Wish> { @family.wishes().filter(wish => @has(wish)) }
-pub fn Household.missed(self) -> List<Wish> { @family.wishes().filter(wish => not @has(wish)) }
+pub fn Household.got(self) -> List<Wish> {
+  claim every wish: Wish { result.has(wish) == @enjoys(wish) }
+
+  @family.wishes().filter(wish => @has(wish))
+}
+
+pub fn Household.missed(self) -> List<Wish> {
+  claim every wish: Wish {
+    result.has(wish) == (@family.wants(wish) and not @enjoys(wish))
+  }
+
+  @family.wishes().filter(wish => not @has(wish))
+}
 
 pub fn Household.points(self) -> Int {
+  claim result == @earnings()
+
   home = @home else return 0
   points_per_home + home.squares * points_per_square + @got().size * points_per_wish
+}
+
+// The harm that a slip in the score would do, stated without its numbers: a home is always worth
+// more than none, and one that's no worse in any way never scores less.
+pub proof fn a_better_home_never_scores_less(family: Family, worse: Comfort, better: Comfort) {
+  require worse.squares <= better.squares, worse.light <= better.light
+  require worse.noise >= better.noise, worse.climb >= better.climb
+  claim Household { family, home: none }.points() < Household { family, home: worse }.points()
+  claim Household { family, home: worse }.points() <= Household { family, home: better }.points()
 }

@@ -147,4 +147,8 @@ pub fn Game.households(self) -> List<Household> {
   })
 }
 
-pub fn Game.score(self) -> Int { @households().sum(household => household.points()) }
+pub fn Game.score(self) -> Int {
+  claim result == @households().sum(household => household.earnings())
+
+  @households().sum(household => household.points())
+}
