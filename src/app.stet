@@ -1,7 +1,7 @@
 // What the player is holding, and what they can do with it. This knows nothing of the screen.
 import ./boot
 import ./game { Game }
-import ./layout { Layout, Refusal }
+import ./layout { Layout, Refusal, has_place_for_stair, is_legal }
 import ./plan { Room }
 import ./shape { Shape }
 
@@ -104,6 +104,21 @@ fn first_place(layout: Layout, trial: Shape, first: Int) -> (Int, Int)? {
 pub fn App.prospect(self) -> Prospect {
   require not @game.is_over()
 
+  // What's offered is just what's held, and it's only refused if the rules forbid it.
+  spec plan = @game.layout.plan
+  spec held = @held_squares()
+  claim (result is :allowed(_))
+    == if @is_holding_stair {
+      has_place_for_stair(plan, held[0])
+    } else {
+      is_legal(plan.with_room(held))
+    }
+
+  claim if result is :allowed(next) {
+    next.layout.plan
+      == if @is_holding_stair { plan.with_stair(held[0]) } else { plan.with_room(held) }
+  }
+
   var next = copy @game
   squares = @held_squares()
   if @is_holding_stair {
@@ -117,16 +132,29 @@ pub fn App.prospect(self) -> Prospect {
 
 // A refusal needs no report, since the screen shows it before the key is pressed.
 pub fn App.build(edit self) {
+  claim match (old self).prospect() {
+    :allowed(next) => identical(@game, next) and @remembers(old self)
+    :refused(_) => identical(self, old self)
+  }
+
   if @prospect() is :allowed(next) { @advance_to(next) }
 }
 
 pub fn App.send_away(edit self) {
+  claim @game.turn == (old @game).turn + 1 and identical(@game.layout, (old @game).layout)
+  claim @remembers(old self)
+
   var next = copy @game
   next.send_away()
   @advance_to(next)
 }
 
+// Whether this is one move on from `before`, as far as undo is concerned.
+spec fn App.remembers(self, before: App) -> Bool { identical(@past, before.past + [before.game]) }
+
 pub fn App.undo(edit self) {
+  claim if (old @past).is_empty() { identical(self, old self) } else { (old self).remembers(self) }
+
   if @past.pop() is some(earlier) { @switch_to(earlier) }
 }
 

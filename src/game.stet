@@ -3,7 +3,7 @@ import random
 import ./boot { Square }
 import ./comfort { Household }
 import ./family { Family }
-import ./layout { Layout, is_legal }
+import ./layout { Layout, has_place_for_stair, is_legal }
 import ./plan { Plan, Room }
 import ./shape { Shape }
 
@@ -95,8 +95,7 @@ pub fn Game.move_in(edit self, room: Room) {
 pub fn Game.build_stair(edit self, square: Square) {
   spec before = (old @layout).plan
   claim if fails { identical(self, old self) }
-  claim succeeds
-    == (before.stairs.size < 6 and before.is_open(square) and not before.is_ladder(square))
+  claim succeeds == has_place_for_stair(before, square)
   claim if succeeds {
     @layout.plan.stairs == before.stairs + [square] and @layout.plan.rooms == before.rooms
   }

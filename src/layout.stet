@@ -25,6 +25,11 @@ pub spec fn is_legal(plan: Plan) -> Bool {
   fits(plan) and every room in plan.rooms { not plan.is_shut_in(room) }
 }
 
+// The six is spelled out, so that this doesn't follow a slip in the supply.
+pub spec fn has_place_for_stair(plan: Plan, square: Square) -> Bool {
+  plan.stairs.size < 6 and plan.is_open(square) and not plan.is_ladder(square)
+}
+
 pub type Refusal =
   | outside_boot
   | on_room(room: Size)
