@@ -1,9 +1,7 @@
-// Plays random games against a plain model of the rules, which works on a grid of characters and
-// calls none of the game's code.
-import random
+// A plain model of the rules, which works on a grid of characters and calls none of the game's
+// code.
 import ./comfort { Comfort }
 import ./family { Family }
-import ./game { Game }
 
 // The model has its own numbering, with a border of leather.
 const width = 14
@@ -31,10 +29,17 @@ const loud: List<Family> = [:bobbin, :cobble, :hooper]
 const directions = [-1, 1, -width, width]
 const unreachable = 999
 
-type Thing = nothing_built | stair | home(Family)
-type Model { things: List<Thing> }
+pub type Thing = nothing_built | stair | home(Family)
+pub data Model { order: List<Family>, turn: Int, things: List<Thing> }
 
-fn spot(square: Int) -> Int { (square / 12 + 1) * width + square % 12 + 1 }
+pub fn Model.new(order: List<Family>) -> Model {
+  Model { order, turn: 0, things: List.filled(bare_boot.size, Thing.nothing_built) }
+}
+
+pub fn spot(square: Int) -> Int { (square / 12 + 1) * width + square % 12 + 1 }
+
+pub fn Model.is_over(self) -> Bool { @turn == 11 }
+pub fn Model.stairs_left(self) -> Int { 6 - @things.count(thing => thing is :stair) }
 
 fn Model.is_air(self, at: Int) -> Bool { bare_boot[at] != ' ' and @things[at] is not :home(_) }
 
@@ -67,7 +72,7 @@ fn Model.distances(self, is_walking: Bool) -> List<Int> {
   distances
 }
 
-fn Model.comfort(self, family: Family) -> Comfort? {
+pub fn Model.comfort(self, family: Family) -> Comfort? {
   if not @things.has(:home(family)) { return none }
   walks = @distances(true)
   beams = @distances(false)
@@ -90,7 +95,7 @@ fn Model.comfort(self, family: Family) -> Comfort? {
   Comfort { squares, light, noise, climb }
 }
 
-fn Model.points(self, family: Family) -> Int {
+pub fn Model.points(self, family: Family) -> Int {
   home = @comfort(family) else return 0
   wishes = [
     want_light.has(family) and home.light >= 3,
@@ -100,22 +105,25 @@ fn Model.points(self, family: Family) -> Int {
   5 + 2 * home.squares + 5 * wishes.count(is_met => is_met)
 }
 
-fn Model.move_in(edit self, family: Family, spots: [Int]) -> Bool {
-  if spots.any(at => not @is_air(at) or @things[at] is :stair) { return false }
-  for at in spots { @things[at] = :home(family) }
-  if Family.all.all(other => @comfort(other)?.climb != some(unreachable)) { return true }
-  for at in spots { @things[at] = :nothing_built }
-  false
+pub fn Model.score(self) -> Int { @order.sum(family => @points(family)) }
+
+// Returns none if the newcomers may not have this room.
+pub fn Model.with_room(self, spots: [Int]) -> Model? {
+  if spots.any(at => not @is_air(at) or @things[at] is :stair) { return none }
+  var next = Model { ..self, turn: @turn + 1 }
+  for at in spots { next.things[at] = :home(@order[@turn]) }
+  if @order.any(family => next.comfort(family)?.climb == some(unreachable)) { return none }
+  next
 }
 
-fn Model.build_stair(edit self, at: Int) -> Bool {
-  if @things.count(thing => thing is :stair) == 6 or not @is_air(at) or @can_climb(at) {
-    return false
-  }
-
-  @things[at] = :stair
-  true
+pub fn Model.with_stair(self, at: Int) -> Model? {
+  if @stairs_left() == 0 or not @is_air(at) or @can_climb(at) { return none }
+  var next = copy self
+  next.things[at] = :stair
+  next
 }
+
+pub fn Model.without_newcomers(self) -> Model { Model { ..self, turn: @turn + 1 } }
 
 test "each family has the wishes that the notes give it, and only three are loud" {
   expect Family.all.size == 11
@@ -123,41 +131,4 @@ test "each family has the wishes that the notes give it, and only three are loud
   expect Family.all.filter(family => family.wants(:quiet)) == want_quiet
   expect Family.all.filter(family => family.wants(:short_climb)) == want_short_climb
   expect Family.all.filter(family => family.is_loud) == loud
-}
-
-// Returns how many families were housed.
-fn play_against_model(seed: u32) -> Int {
-  var game = Game.new(seed), rng = random.stream(seed, 1)
-  var model = Model { things: List.filled(bare_boot.size, Thing.nothing_built) }
-  for _ in 0..1000 {
-    if game.is_over() { break }
-    var is_built = true
-    if rng.below(80) == 0 {
-      square = rng.below(108)
-      game.build_stair(square) catch _ { is_built = false }
-      expect model.build_stair(spot(square)) == is_built
-    } else {
-      arrival = game.newcomer()
-
-      // Every other game sticks to small rooms, so that more families fit.
-      var shape = arrival.shapes[if seed % 2 == 0 { 0 } else { rng.below(3) }]
-      for _ in 0..rng.below(4) { shape = shape.turned() }
-      room = shape.at(rng.below(13 - shape.width), rng.below(10 - shape.height))
-      game.move_in(room) catch _ { is_built = false }
-      expect model.move_in(arrival.family, room.map(square => spot(square))) == is_built
-    }
-
-    if not is_built { continue }
-    for household in game.households() { expect household.home == model.comfort(household.family) }
-    expect game.score() == Family.all.sum(family => model.points(family))
-  }
-
-  game.residents.size
-}
-
-test "random games agree with the model after every move" {
-  housed = List.filled_by(60, seed => play_against_model(u32(seed)))
-
-  // The boot has to get crowded for the comparison to mean much.
-  expect housed.count(families => families >= 8) >= 10
 }

@@ -1,0 +1,93 @@
+// Plays random games in the app and in the model, and compares the two after every move.
+import random
+import ./app { App }
+import ./model { Model, spot }
+
+type Move = room | stair | send_away | undo
+
+// What a game got up to, so that the test can tell whether it tried enough.
+data Record { most_housed: Int = 0, played_on_after: List<Move> = [] }
+
+// Most random rooms are refused, so they're tried far more often than the other moves.
+table move_for(roll: Int) -> Move {
+  0      => :send_away
+  1..=3  => :undo
+  4..=10 => :stair
+  else   => :room
+}
+
+fn hold_anywhere(edit app: App, edit rng: random.Rng) {
+  for _ in 0..rng.below(4) { app.turn() }
+  app.move_by(-12, -9)
+
+  // At the top left corner, the squares show how much space there is to move in.
+  held = app.held_squares()
+  width = (held.map(square => square % 12).max() else 0) + 1
+  height = (held.map(square => square / 12).max() else 0) + 1
+  app.move_by(rng.below(13 - width), rng.below(10 - height))
+}
+
+// Makes a move other than undo. Returns the model after the same move, or none if it refuses.
+fn play(edit app: App, edit rng: random.Rng, model: Model, move: Move) -> Model? {
+  if move is :send_away {
+    app.send_away()
+    return model.without_newcomers()
+  }
+
+  // Every other game sticks to small rooms, so that more families fit.
+  app.choose(if app.game.seed % 2 == 0 { 0 } else { rng.below(3) })
+  if move is :stair { app.toggle_stair() }
+  hold_anywhere(edit app, edit rng)
+  spots = app.held_squares().map(square => spot(square))
+  app.build()
+  if move is :stair { model.with_stair(spots[0]) } else { model.with_room(spots) }
+}
+
+fn play_against_model(seed: u32) -> Record {
+  var app = App.new(seed), rng = random.stream(seed, 1), record = Record {}
+  var model = Model.new(app.game.arrivals.map(arrival => arrival.family))
+  var past = List<(Model, Move)>()
+  random_moves = List.filled_by(1500, _ => move_for(rng.below(600)))
+
+  // Each game is then played out, and undone from the final score to beyond its start.
+  for at, move in random_moves + List.filled(11, Move.send_away) + List.filled(18, Move.undo) {
+    before = copy app.game
+    if move is :undo {
+      app.undo()
+      if past.pop() is some((earlier, undone)) {
+        if at < random_moves.size { record.played_on_after.push(undone) }
+        model = earlier
+      }
+    } else if model.is_over() {
+      continue
+    } else if play(edit app, edit rng, model, move) is some(next) {
+      past.push((model, move))
+      model = next
+    } else {
+      expect app.game == before
+      continue
+    }
+
+    game = app.game
+    expect game.turn == model.turn and game.is_over() == model.is_over()
+    expect game.layout.stairs_left() == model.stairs_left()
+    expect game.households().map(household => household.home)
+      == model.order.map(family => model.comfort(family))
+    expect game.score() == model.score()
+    record.most_housed = max(record.most_housed, game.residents.size)
+  }
+
+  record
+}
+
+test "random games agree with the model after every move" {
+  records = List.filled_by(60, seed => play_against_model(u32(seed)))
+
+  // The boot has to get crowded for the comparison to mean much.
+  expect records.count(record => record.most_housed >= 8) >= 10
+
+  // And play has to go on after each kind of move has been undone.
+  for move in [Move.room, :stair, :send_away] {
+    expect records.count(record => record.played_on_after.has(move)) >= 10
+  }
+}
