@@ -4,9 +4,9 @@ import ./comfort { Comfort }
 import ./family { Family }
 
 // The model has its own numbering, with a border of leather.
-const width = 14
+pub const width = 14
 
-const bare_boot: Text = [
+pub const bare_boot: Text = [
   "              ",
   " ...^..       ",
   " ...|.o       ",
@@ -27,7 +27,7 @@ const want_short_climb: List<Family> = [:bobbin, :gusset, :hooper, :tassel, :wel
 const loud: List<Family> = [:bobbin, :cobble, :hooper]
 
 const directions = [-1, 1, -width, width]
-const unreachable = 999
+pub const unreachable = 999
 
 pub type Thing = nothing_built | stair | home(Family)
 pub data Model { order: List<Family>, turn: Int, things: List<Thing> }
@@ -41,18 +41,23 @@ pub fn spot(square: Int) -> Int { (square / 12 + 1) * width + square % 12 + 1 }
 pub fn Model.is_over(self) -> Bool { @turn == 11 }
 pub fn Model.stairs_left(self) -> Int { 6 - @things.count(thing => thing is :stair) }
 
-fn Model.is_air(self, at: Int) -> Bool { bare_boot[at] != ' ' and @things[at] is not :home(_) }
+pub fn Model.is_air(self, at: Int) -> Bool { bare_boot[at] != ' ' and @things[at] is not :home(_) }
 
 fn Model.can_climb(self, at: Int) -> Bool {
   @is_air(at) and (@things[at] is :stair or bare_boot[at] is '|' | '^')
 }
 
-fn Model.can_stand(self, at: Int) -> Bool {
+pub fn Model.can_stand(self, at: Int) -> Bool {
   @is_air(at) and (@can_climb(at) or @can_climb(at + width) or not @is_air(at + width))
 }
 
+// Whether there's a way between two spots, as long as both can be stood on.
+pub fn Model.is_joined(self, a: Int, b: Int) -> Bool {
+  (a - b).abs() == 1 or ((a - b).abs() == width and @can_climb(max(a, b)))
+}
+
 // Counts the squares from each spot to the outside, for a walker or for light.
-fn Model.distances(self, is_walking: Bool) -> List<Int> {
+pub fn Model.distances(self, is_walking: Bool) -> List<Int> {
   var distances = List.filled(bare_boot.size, unreachable), queue = Deque<(Int, Int)>()
   for at, mark in bare_boot.bytes {
     if mark is '^' | '>' or (mark == 'o' and not is_walking) { queue.push_back((at, 1)) }
@@ -63,7 +68,7 @@ fn Model.distances(self, is_walking: Bool) -> List<Int> {
     if is_walking and not @can_stand(at) { continue }
     distances[at] = distance
     for direction in directions {
-      if not is_walking or direction.abs() == 1 or @can_climb(max(at, at + direction)) {
+      if not is_walking or @is_joined(at, at + direction) {
         queue.push_back((at + direction, distance + 1))
       }
     }
@@ -72,10 +77,15 @@ fn Model.distances(self, is_walking: Bool) -> List<Int> {
   distances
 }
 
+// The light in each spot that isn't built over.
+pub fn Model.daylight(self) -> List<Int> {
+  @distances(false).map(distance => if distance == unreachable { 0 } else { max(5 - distance, 1) })
+}
+
 pub fn Model.comfort(self, family: Family) -> Comfort? {
   if not @things.has(:home(family)) { return none }
   walks = @distances(true)
-  beams = @distances(false)
+  daylight = @daylight()
   var squares = 0, light = 0, climb = unreachable
   var neighbors = List<Family>(), stairs = List<Int>()
   for at, thing in @things {
@@ -85,7 +95,7 @@ pub fn Model.comfort(self, family: Family) -> Comfort? {
     if bare_boot[at] is 'o' | '^' | '>' { light = 5 }
     for direction in directions {
       near = at + direction
-      if beams[near] != unreachable { light = max(light, max(5 - beams[near], 1)) }
+      light = max(light, daylight[near])
       if @things[near] is :stair { stairs.push_unique(near) }
       if @things[near] is :home(other) and other != family { neighbors.push_unique(other) }
     }

@@ -1,0 +1,73 @@
+import ./model { Model, bare_boot, unreachable }
+import ./scenes { Scene, spots_inside }
+
+// The open spots whose art can be seen.
+fn visible_air(scene: Scene) -> List<Int> {
+  if not scene.shows_boot() { return [] }
+  shown = scene.shown()
+  spots_inside().filter(at => shown.is_air(at) and not scene.hides(at))
+}
+
+fn footprints(scene: Scene) -> List<Int> {
+  visible_air(scene).filter(at => scene.art(at)[1].contains("••"))
+}
+
+test "each open square shows what's there, whether it has enough light and whether it leads out" {
+  for scene in scenes.of_game(each(scenes.games)) {
+    shown = scene.shown()
+    (walks, light, trodden) = (shown.distances(true), shown.daylight(), footprints(scene))
+    for at in visible_air(scene) {
+      var expected: [Text; 2] = match bare_boot[at] {
+        _ if shown.things[at] is :stair => ["╟──╢", "╟──╢"]
+        'o' => ["▗▀▀▖", "▝▄▄▘"]
+        '|' | '^' => [" \u{2572}\u{2571} ", " \u{2571}\u{2572} "]
+        '>' => ["    ", "   →"]
+        else => [
+          if light[at] >= 3 { " ·  " } else { "    " },
+          if walks[at] == unreachable { "    " } else { "▁▁▁▁" },
+        ]
+      }
+
+      if trodden.has(at) {
+        floor = expected[1].char_list()
+        expected[1] = "{floor[0]}••{floor[3]}"
+      }
+
+      expect scene.art(at) == expected
+    }
+  }
+}
+
+test "a square is more golden than another just when it has more light" {
+  var shades = Set<(Int, Int)>()
+  for scene in scenes.of_game(each(scenes.games)) {
+    light = scene.shown().daylight()
+    for at in visible_air(scene) {
+      :rgb(red, green, _) = scene.style(at).background else panic("the square has no shade")
+      shades.add((light[at], Int(red) + green))
+    }
+  }
+
+  for (light, gold) in shades {
+    expect shades.all(other => (other.0 - light).sign() == (other.1 - gold).sign())
+  }
+}
+
+test "the footprints are the newcomers' shortest way out, and nobody else's" {
+  for scene in scenes.of_game(each(scenes.games)) {
+    if not scene.offers_room() {
+      expect footprints(scene).is_empty()
+      continue
+    }
+
+    shown = scene.shown()
+    walks = shown.distances(true)
+    trail = footprints(scene).sorted_by(at => -walks[at])
+    expect shown.comfort(shown.order[scene.built.turn])?.climb == some(trail.size)
+    expect scene.held.any(at => (at - trail[0]).abs() == 1)
+    for i, at in trail {
+      expect walks[at] == trail.size - i
+      expect i == 0 or shown.is_joined(trail[i - 1], at)
+    }
+  }
+}

@@ -1,0 +1,165 @@
+// Plays games by their keys, and records each screen beside what the model says is going on. The
+// tests of the drawing code check the one against the other.
+import random
+import extra/term_ui as ui
+import extra/tui { Frame, Style }
+import ./app { App }
+import ./model { Model, spot, unreachable, width }
+import ./view
+
+pub data Cell { glyph: Char, style: Style }
+
+pub data Scene {
+  cells: List<List<Cell>>,
+  app: App,
+  built: Model,
+  // The spots of what's being held, which are none once the game is over.
+  held: List<Int>,
+  // How things would be after building what's held, or none if that's refused.
+  offered: Model?,
+}
+
+// The game that the picture and the list of families are meant to show.
+pub fn Scene.shown(self) -> Model { @offered else @built }
+
+pub fn Scene.shows_boot(self) -> Bool { not @built.is_over() or @app.is_admiring }
+pub fn Scene.offers_room(self) -> Bool { @offered is not none and not @app.is_holding_stair }
+pub fn Scene.offers_stair(self) -> Bool { @offered is not none and @app.is_holding_stair }
+
+// Whether a spot is covered by a refused room or a held stair, which hide what's behind them.
+pub fn Scene.hides(self, at: Int) -> Bool { @held.has(at) and not @offers_room() }
+
+pub fn Scene.text(self, row: Int, from: Int = 0, to: Int = 80) -> Text {
+  @cells[row][from..to].map(cell => "{cell.glyph}").join("")
+}
+
+// A spot takes up four columns and two rows of the screen.
+fn corner(at: Int) -> (Int, Int) { (at % width * 4 - 2, at / width * 2) }
+
+pub fn Scene.art(self, at: Int) -> [Text; 2] {
+  (x, y) = corner(at)
+  [@text(y, x, x + 4), @text(y + 1, x, x + 4)]
+}
+
+pub fn Scene.style(self, at: Int) -> Style {
+  (x, y) = corner(at)
+  @cells[y][x].style
+}
+
+pub fn spots_inside() -> List<Int> {
+  List.filled_by(108, square => spot(square)).filter(at => model.bare_boot[at] != ' ')
+}
+
+fn cells_of(frame: Frame) -> List<List<Cell>> {
+  frame.runs().map(runs => {
+    var row =
+      runs.flat_map(run => run.text.char_list().map(glyph => Cell { glyph, style: run.style }))
+    row.grow_to(80, Cell { glyph: ' ', style: Style {} })
+    row
+  })
+}
+
+type Player {
+  app: App,
+  session: ui.Session,
+  built: Model,
+  past: List<Model> = [],
+  seen: List<Scene> = [],
+}
+
+fn Player.new(seed: u32) -> Player {
+  app = App.new(seed)
+  built = Model.new(app.game.arrivals.map(arrival => arrival.family))
+  var player = Player { app, session: ui.Session.new((80, 24)), built }
+  player.press("")
+  player
+}
+
+fn Player.scene(self) -> read Scene { @seen[@seen.size - 1] }
+
+// A key that changes the game has to come by itself, for the model to follow it.
+fn Player.press(edit self, keys: Str) {
+  if keys == "u" and @past.pop() is some(earlier) { @built = earlier }
+  if keys == "x" { @advance_to(@built.without_newcomers()) }
+  if keys == " " and @scene().offered is some(next) { @advance_to(next) }
+  @session.send_keys(keys)
+  frame = @session.render((edit provider) => with ui.View = edit provider { view.show(edit @app) })
+  expect @app.game.turn == @built.turn
+
+  var scene = Scene { cells: cells_of(frame), app: @app, built: @built, held: [], offered: none }
+  if not @built.is_over() {
+    scene.held = @app.held_squares().map(square => spot(square))
+    scene.offered = if @app.is_holding_stair {
+      @built.with_stair(scene.held[0])
+    } else {
+      @built.with_room(scene.held)
+    }
+  }
+
+  @seen.push(scene)
+}
+
+fn Player.advance_to(edit self, take next: Model) { @past.push(replace(edit @built, next)) }
+
+// Picks keys that move what's held, but don't change the game.
+fn fiddle(edit rng: random.Rng) -> Text {
+  across = ["h", "l"][rng.below(2)].repeat(rng.below(5))
+  down = ["j", "k"][rng.below(2)].repeat(rng.below(4))
+  ["1", "2", "3", "r", "s", "s", ""][rng.below(7)] + across + down + ["", "f"][rng.below(2)]
+}
+
+fn next_keys(edit rng: random.Rng, scene: Scene) -> Text {
+  if scene.app.fits_nowhere {
+    return if scene.app.choice == 0 { "x" } else { "1f" }
+  }
+
+  match rng.below(60) {
+    0 => "x"
+    1..=2 => "u"
+    3..=5 => " "
+    6..=30 if scene.offers_room() => " "
+    6..=15 if scene.offers_stair() => " "
+    else => fiddle(edit rng)
+  }
+}
+
+// Random play seldom fits in more than six families, so this game houses all eleven.
+const full_house: List<Text> = [
+  "sllllllj", "srhhkkkkkk", "rhhhjj", "llljjj", "hhhhkkkkk", "rllljjj", "llllljjj", "hhhkkkk",
+  "llljj", "rhhhhhhhhkkk", "3rjjjj", "kkkkkk",
+]
+
+pub const games: List<u32> = [1, 2, 3, 4, 5, 6]
+
+// Plays a game to its final score, and then looks at the boot.
+pub fn of_game(seed: u32) -> List<Scene> {
+  var player = Player(seed), rng = random.stream(seed, 2)
+  if seed == 1 {
+    for keys in full_house {
+      player.press(keys)
+      player.press(" ")
+    }
+  }
+
+  while not player.built.is_over() { player.press(next_keys(edit rng, player.scene())) }
+  player.press("\t")
+  player.seen
+}
+
+test "the games reach the scenes in which a slip would show" {
+  scenes = games.flat_map(seed => of_game(seed))
+  expect scenes.any(
+    scene => scene.built.order.all(family => scene.built.comfort(family) is not none)
+  )
+
+  // These are a ledge that leads to no exit, and a pocket that gets no light.
+  expect scenes.any(scene => {
+    (shown, walks) = (scene.shown(), scene.shown().distances(true))
+    spots_inside().any(at => shown.can_stand(at) and walks[at] == unreachable)
+  })
+
+  expect scenes.any(scene => {
+    (shown, light) = (scene.shown(), scene.shown().daylight())
+    spots_inside().any(at => shown.is_air(at) and light[at] == 0)
+  })
+}
