@@ -1,7 +1,7 @@
 // A plain model of the rules, which works on a grid of characters and calls none of the game's
 // code.
 import ./comfort { Comfort }
-import ./family { Family }
+import ./family { Family, Wish }
 
 // The model has its own numbering, with a border of leather.
 pub const width = 14
@@ -105,14 +105,31 @@ pub fn Model.comfort(self, family: Family) -> Comfort? {
   Comfort { squares, light, noise, climb }
 }
 
+pub fn wishes(family: Family) -> List<Wish> {
+  Wish.all.filter(wish => match wish {
+    :light => want_light.has(family)
+    :quiet => want_quiet.has(family)
+    :short_climb => want_short_climb.has(family)
+  })
+}
+
+pub fn Model.got(self, family: Family) -> List<Wish> {
+  home = @comfort(family) else return []
+  wishes(family).filter(wish => match wish {
+    :light => home.light >= 3
+    :quiet => home.noise <= 1
+    :short_climb => home.climb <= 4
+  })
+}
+
+pub fn Model.missed(self, family: Family) -> List<Wish> {
+  got = @got(family)
+  wishes(family).filter(wish => not got.has(wish))
+}
+
 pub fn Model.points(self, family: Family) -> Int {
   home = @comfort(family) else return 0
-  wishes = [
-    want_light.has(family) and home.light >= 3,
-    want_quiet.has(family) and home.noise <= 1,
-    want_short_climb.has(family) and home.climb <= 4,
-  ]
-  5 + 2 * home.squares + 5 * wishes.count(is_met => is_met)
+  5 + 2 * home.squares + 5 * @got(family).size
 }
 
 pub fn Model.score(self) -> Int { @order.sum(family => @points(family)) }

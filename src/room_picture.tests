@@ -1,4 +1,6 @@
 import ./comfort { Comfort }
+import ./model { bare_boot }
+import ./scenes { Scene, face_of, roster_row, spots_inside, surname }
 import ./sketches { built }
 
 fn drawn(rows: Str, family: Family) -> List<Text> {
@@ -20,4 +22,62 @@ test "a home has walls, a door, a name and a face" {
 
 test "a narrow home shows its window and the start of its name" {
   expect drawn("...^.a\n...|#a\n...|.a", :aglet) == ["╭Ag╮", "█:)│", "│()│", "│  │", "│  │", "╰──╯"]
+}
+
+// The spots of a family's home. There are none if it has no home, or something is held over it.
+fn visible_home(scene: Scene, family: Family) -> List<Int> {
+  shown = scene.shown()
+  spots = spots_inside().filter(at => shown.things[at] == :home(family))
+  if not scene.shows_boot() or spots.any(at => scene.hides(at)) { [] } else { spots }
+}
+
+test "every family has a color of its own" {
+  expect Family.all.all(a => Family.all.count(b => wallpaper(a) == wallpaper(b)) == 1)
+}
+
+test "each home is drawn where it is, with its family's color, name and face, and its windows" {
+  for scene in scenes.of_game(each(scenes.games)) {
+    shown = scene.shown()
+    for turn, family in shown.order {
+      spots = visible_home(scene, family)
+      if spots.is_empty() { continue }
+      listed = scene.cells[roster_row(turn)][55].style
+      for at in spots {
+        expect scene.held.has(at) or scene.style(at).background == listed.background
+        expect scene.art(at)[0].contains("()") == (bare_boot[at] is 'o' | '^' | '>')
+      }
+
+      // Reading along each row of the room, since a word can run from one spot to the next.
+      writing = [0, 1].map(row => spots.map(at => scene.art(at)[row]).join("")).join("")
+      expect writing.contains(surname(family)[..2]) and writing.contains(face_of(shown, family))
+    }
+  }
+}
+
+test "each home has one door, which opens on its shortest way out" {
+  for scene in scenes.of_game(each(scenes.games)) {
+    shown = scene.shown()
+    walks = shown.distances(true)
+    for family in shown.order {
+      spots = visible_home(scene, family)
+      if spots.is_empty() { continue }
+      doorsteps = spots.filter(at => scene.art(at)[1].starts_with("█")).map(at => at - 1)
+        + spots.filter(at => scene.art(at)[1].ends_with("█")).map(at => at + 1)
+      expect doorsteps.size == 1
+      expect shown.comfort(family)?.climb == some(walks[doorsteps[0]])
+      expect not scene.held.has(spots[0]) or scene.art(doorsteps[0])[1].contains("••")
+    }
+  }
+}
+
+test "just what's held is highlighted, and it's crossed out just when it's refused" {
+  for scene in scenes.of_game(each(scenes.games)) {
+    if not scene.shows_boot() { continue }
+    for at in spots_inside() {
+      is_held = scene.held.has(at)
+      expect scene.style(at).reverse == is_held
+      expect scene.art(at)[0].contains("><") == (is_held and scene.offered is none)
+      expect (scene.art(at)[0] == "╠══╣") == (is_held and scene.offers_stair())
+    }
+  }
 }

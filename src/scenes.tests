@@ -4,6 +4,7 @@ import random
 import extra/term_ui as ui
 import extra/tui { Frame, Style }
 import ./app { App }
+import ./family { Family }
 import ./model { Model, spot, unreachable, width }
 import ./view
 
@@ -44,6 +45,21 @@ pub fn Scene.art(self, at: Int) -> [Text; 2] {
 pub fn Scene.style(self, at: Int) -> Style {
   (x, y) = corner(at)
   @cells[y][x].style
+}
+
+// The screen's row for the family that arrives in this turn, in the list of families.
+pub fn roster_row(turn: Int) -> Int { 11 + turn }
+
+pub fn surname(family: Family) -> Text { family.name[..1].upper_ascii() + family.name[1..] }
+
+pub fn face_of(shown: Model, family: Family) -> Str {
+  if shown.missed(family).is_empty() {
+    ":)"
+  } else if shown.got(family).is_empty() {
+    ":("
+  } else {
+    ":|"
+  }
 }
 
 pub fn spots_inside() -> List<Int> {
