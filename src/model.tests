@@ -24,7 +24,7 @@ pub const bare_boot: Text = [
 const want_light: List<Family> = [:aglet, :cobble, :darner, :hooper, :inkle, :tassel]
 const want_quiet: List<Family> = [:darner, :fleece, :gusset, :inkle, :muslin]
 const want_short_climb: List<Family> = [:bobbin, :gusset, :hooper, :tassel, :welt]
-const loud: List<Family> = [:bobbin, :cobble, :hooper]
+pub const loud: List<Family> = [:bobbin, :cobble, :hooper]
 
 const directions = [-1, 1, -width, width]
 pub const unreachable = 999
@@ -134,13 +134,22 @@ pub fn Model.points(self, family: Family) -> Int {
 
 pub fn Model.score(self) -> Int { @order.sum(family => @points(family)) }
 
+// Builds a room for the newcomers without asking whether it's allowed.
+pub fn Model.with_any_room(self, spots: [Int]) -> Model {
+  var next = Model { ..self, turn: @turn + 1 }
+  for at in spots { next.things[at] = :home(@order[@turn]) }
+  next
+}
+
+pub fn Model.is_shut_in(self, family: Family) -> Bool {
+  @comfort(family)?.climb == some(unreachable)
+}
+
 // Returns none if the newcomers may not have this room.
 pub fn Model.with_room(self, spots: [Int]) -> Model? {
   if spots.any(at => not @is_air(at) or @things[at] is :stair) { return none }
-  var next = Model { ..self, turn: @turn + 1 }
-  for at in spots { next.things[at] = :home(@order[@turn]) }
-  if @order.any(family => next.comfort(family)?.climb == some(unreachable)) { return none }
-  next
+  next = @with_any_room(spots)
+  if @order.any(family => next.is_shut_in(family)) { none } else { next }
 }
 
 pub fn Model.with_stair(self, at: Int) -> Model? {

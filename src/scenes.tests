@@ -139,22 +139,35 @@ fn next_keys(edit rng: random.Rng, scene: Scene) -> Text {
   }
 }
 
-// Random play seldom fits in more than six families, so this game houses all eleven.
+// A game's opening is played by hand, with Space after each run of keys. The rest is random.
+pub data Script { seed: u32, opening: List<Text> = [] }
+
+// Random play seldom fits in more than six families, so this houses all eleven.
 const full_house: List<Text> = [
   "sllllllj", "srhhkkkkkk", "rhhhjj", "llljjj", "hhhhkkkkk", "rllljjj", "llllljjj", "hhhkkkk",
   "llljj", "rhhhhhhhhkkk", "3rjjjj", "kkkkkk",
 ]
 
-pub const games: List<u32> = [1, 2, 3, 4, 5, 6]
+// A stair gives the Hoopers a short climb, and the Welts then take that and their light. Stairs go
+// on the toe hole and on an eyelet too, and a seventh is tried.
+const shortcut: List<Text> = ["slllllllj", "1lk", "slljj", "l", "1rrhk", "shhhk", "h", "h", "h"]
+
+pub const games: List<Script> = [
+  Script { seed: 1, opening: full_house },
+  Script { seed: 1, opening: shortcut },
+  Script { seed: 2 },
+  Script { seed: 3 },
+  Script { seed: 4 },
+  Script { seed: 5 },
+  Script { seed: 6 },
+]
 
 // Plays a game to its final score, and then looks at the boot.
-pub fn of_game(seed: u32) -> List<Scene> {
-  var player = Player(seed), rng = random.stream(seed, 2)
-  if seed == 1 {
-    for keys in full_house {
-      player.press(keys)
-      player.press(" ")
-    }
+pub fn of_game(script: Script) -> List<Scene> {
+  var player = Player(script.seed), rng = random.stream(script.seed, 2)
+  for keys in script.opening {
+    player.press(keys)
+    player.press(" ")
   }
 
   while not player.built.is_over() { player.press(next_keys(edit rng, player.scene())) }
@@ -163,7 +176,8 @@ pub fn of_game(seed: u32) -> List<Scene> {
 }
 
 test "the games reach the scenes in which a slip would show" {
-  scenes = games.flat_map(seed => of_game(seed))
+  set_time_limit(120s)
+  scenes = games.flat_map(script => of_game(script))
   expect scenes.any(
     scene => scene.built.order.all(family => scene.built.comfort(family) is not none)
   )
@@ -178,4 +192,17 @@ test "the games reach the scenes in which a slip would show" {
     (shown, light) = (scene.shown(), scene.shown().daylight())
     spots_inside().any(at => shown.is_air(at) and light[at] == 0)
   })
+
+  // A held stair changes somebody's noise, and another changes somebody's climb.
+  stairs = scenes.filter(scene => scene.offers_stair())
+  expect stairs.any(
+    scene => scene.built.order.any(
+      family => scene.built.comfort(family)?.noise != scene.shown().comfort(family)?.noise
+    )
+  )
+  expect stairs.any(
+    scene => scene.built.order.any(
+      family => scene.built.comfort(family)?.climb != scene.shown().comfort(family)?.climb
+    )
+  )
 }

@@ -1,0 +1,192 @@
+import ./family { Family }
+import ./model { Model }
+import ./scenes { Scene, roster_row, surname }
+
+fn words(text: Str) -> List<Text> { text.words().map(word => "{word}") }
+
+test "the title has the stairs and the score so far, and not what's only held" {
+  script = each(scenes.games)
+  for scene in scenes.of_game(script) {
+    left = scene.built.stairs_left()
+    expect words(scene.text(0, from: 33))
+      == words("Stairs {left} {"╫".repeat(left)} Score {scene.built.score()} Game {script.seed}")
+  }
+}
+
+// What a family's line should say under light, noise and climb, six columns apiece.
+fn measures(shown: Model, family: Family) -> Text {
+  wanted = model.wishes(family)
+  home = shown.comfort(family)
+    else return Wish.all.map(wish => if wanted.has(wish) { "    ? " } else { "      " }).join("")
+  got = shown.got(family)
+  [(Wish.light, home.light), (Wish.quiet, home.noise), (Wish.short_climb, home.climb)]
+    .map(((wish, amount)) => {
+      mark = if got.has(wish) { "✓" } else if wanted.has(wish) { "✗" } else { " " }
+      "{amount}".pad_start(5) + mark
+    })
+    .join("")
+}
+
+test "the list of families shows how everyone would fare after building what's held" {
+  for scene in scenes.of_game(each(scenes.games)) {
+    if not scene.shows_boot() { continue }
+    expect scene.text(9, from: 63) == "light noise climb"
+    expect scene.text(10, from: 55) == "wanted    ≥3    ≤1    ≤4 "
+    shown = scene.shown()
+    for turn, family in shown.order {
+      pointer = if turn == scene.built.turn { ">" } else { " " }
+      name = surname(family) + if model.loud.has(family) { "!" } else { "" }
+      is_gone = turn < scene.built.turn and shown.comfort(family) is none
+      rest: Text = if is_gone { "   sent away      " } else { measures(shown, family) }
+      expect scene.text(roster_row(turn), from: 53) == "{pointer} {name.pad_end(7)}{rest}"
+    }
+  }
+}
+
+table asked_for(wish: Wish) -> Str {
+  :light       => "light"
+  :quiet       => "quiet"
+  :short_climb => "a short climb"
+}
+
+test "the card says who has come, what they want and whether they're loud" {
+  for scene in scenes.of_game(each(scenes.games)) {
+    if scene.built.is_over() { continue }
+    family = scene.built.order[scene.built.turn]
+    wishes = model.wishes(family).map(wish => asked_for(wish)).join(" and ")
+    expect scene.text(2, from: 33).trim() == "The {surname(family)}s  want {wishes}"
+    expect scene.text(3).contains("Loud!") == model.loud.has(family)
+  }
+}
+
+// The spots that a small picture on the card would cover, if its corner were at spot 0.
+fn pictured(scene: Scene, choice: Int, paint: Str) -> List<Int> {
+  var spots = List<Int>()
+  for row in 0..4 {
+    for column in 0..4 {
+      x = 40 + 14 * choice + 2 * column
+      if scene.text(5 + row, x, x + 2) == paint { spots.push(row * model.width + column) }
+    }
+  }
+
+  spots
+}
+
+test "the card shows the three shapes, and marks the one that's held, the way that it's turned" {
+  for scene in scenes.of_game(each(scenes.games)) {
+    if scene.built.is_over() { continue }
+    for choice in 0..3 {
+      is_held = not scene.app.is_holding_stair and scene.held.size == 3 + choice
+      spots = pictured(scene, choice, if is_held { "██" } else { "▒▒" })
+      expect spots.size == 3 + choice and scene.text(5).contains("[{choice + 1}]") == is_held
+      if is_held {
+        expect spots.map(at => at - spots[0] + scene.held[0]) == scene.held
+      }
+    }
+  }
+}
+
+// Every message that would be a true reason to refuse what's held.
+fn true_refusals(scene: Scene) -> List<Text> {
+  built = scene.built
+  var reasons = List<Text>()
+  for at in scene.held {
+    if model.bare_boot[at] == ' ' { reasons.push("That would poke through the leather.") }
+    match built.things[at] {
+      :home(family) => reasons.push("The {surname(family)}s already live there.")
+      :stair => reasons.push("There's a stair in the way.")
+      :nothing_built => {}
+    }
+  }
+
+  if scene.app.is_holding_stair {
+    if built.is_air(scene.held[0]) and model.bare_boot[scene.held[0]] is '|' | '^' {
+      reasons.push("There's already a lace to climb there.")
+    }
+
+    if built.stairs_left() == 0 {
+      reasons.push("There are no stairs left. Press s to go back to the room.")
+    }
+  } else if reasons.is_empty() {
+    tried = built.with_any_room(scene.held)
+    for turn, family in built.order {
+      if not tried.is_shut_in(family) { continue }
+      reasons.push(
+        if turn == built.turn {
+          "They'd have no way out. A side wall needs a path, a lace or a stair beside it."
+        } else {
+          "That would shut the {surname(family)}s in."
+        }
+      )
+    }
+  }
+
+  reasons
+}
+
+fn true_forecast(before: Model, after: Model) -> Text {
+  var losses = List<Text>(), gains = List<Text>()
+  for family in before.order[..before.turn] {
+    (had, has) = (before.got(family), after.got(family))
+    for wish in had.filter(it => not has.has(it)) {
+      losses.push(" The {surname(family)}s would lose their {asked_for(wish).trim_prefix("a ")}.")
+    }
+
+    for wish in has.filter(it => not had.has(it)) {
+      gains.push(" The {surname(family)}s would get {asked_for(wish)}.")
+    }
+  }
+
+  change = after.score() - before.score()
+  var line: Text = if after.stairs_left() < before.stairs_left() {
+    "A stair fits here"
+  } else {
+    "It fits"
+  }
+
+  line.add(if change > 0 { ": +{change}." } else if change < 0 { ": {change}." } else { "." })
+  effects = losses + gains
+  if effects.size > 0 { line.add(effects[0]) }
+  if effects.size > 1 { line.add(" (And {effects.size - 1} more.)") }
+  line
+}
+
+fn has_no_place(scene: Scene) -> Bool {
+  var cells = scene.held.map(at => (at % model.width, at / model.width))
+  for _ in 0..4 {
+    cells = cells.map(((column, row)) => (-row, column))
+    offsets = cells.map(((column, row)) => (row - cells[0].1) * model.width + column - cells[0].0)
+    for first in scenes.spots_inside() {
+      spots = offsets.map(offset => first + offset)
+      if spots.all(at => 0 <= at < model.bare_boot.size)
+          and scene.built.with_room(spots) is not none {
+        return false
+      }
+    }
+  }
+
+  true
+}
+
+test "the message under the boot is true, and each kind of message turns up" {
+  set_time_limit(120s)
+  var messages = Set<Text>()
+  for scene in scenes.games.flat_map(script => scenes.of_game(script)) {
+    if scene.built.is_over() { continue }
+    message = scene.text(22).trim()
+    messages.add(message)
+    if message.contains("fits nowhere") {
+      expect has_no_place(scene)
+    } else if scene.offered is some(next) {
+      expect message == true_forecast(scene.built, next)
+    } else {
+      expect true_refusals(scene).has(message)
+    }
+  }
+
+  kinds = [
+    "the leather", "live there", "in the way", "a lace to climb", "no stairs left", "no way out",
+    "would shut", "fits nowhere", "would lose", "would get", " more.)", ": -",
+  ]
+  expect kinds.filter(kind => not messages.any(message => message.contains(kind))) == []
+}
