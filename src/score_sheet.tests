@@ -1,3 +1,4 @@
+import ./scenes { face_of, surname }
 import ./sketches { squares }
 
 // Returns the lines of the sheet, with one space between words.
@@ -37,4 +38,45 @@ test "the sheet lists what each household got and missed, as the boot ended up" 
 
 test "every verdict fits on the screen" {
   expect name_left + 1 + verdict(each(0..=11), each(0..=16)).size <= 80
+}
+
+fn listed(wishes: [Wish]) -> List<Text> { wishes.map(wish => wish.name.replace("_", " ")) }
+
+test "the sheet at the end of a game agrees with the model, column by column" {
+  for scene in scenes.of_game(each(scenes.games)) {
+    if scene.shows_boot() { continue }
+    ended = scene.built
+    var housed = 0, granted = 0
+    for turn, family in ended.order {
+      var got = listed(ended.got(family)), missed = listed(ended.missed(family))
+      granted += got.size
+      if ended.comfort(family) is some(home) {
+        housed += 1
+        got.insert(0, "{home.squares} squares")
+      } else {
+        missed.insert(0, "a home")
+      }
+
+      row = 3 + turn
+      expect scene.text(row, 0, 17).trim()
+        == "{surname(family)}s".pad_end(8) + face_of(ended, family)
+      expect scene.text(row, 17, 47).trim() == got.join(", ")
+      expect scene.text(row, 47, 73).trim() == missed.join(", ")
+      expect scene.text(row, from: 73).trim() == "{ended.points(family)}"
+    }
+
+    expect scene.text(2, from: 17).starts_with("Got")
+      and scene.text(2, from: 47).starts_with("Missed")
+    expect scene.text(15, to: 60).trim()
+      == "{housed} of 11 families housed, {granted} of 16 wishes granted"
+    expect scene.text(15, from: 60).trim() == "Final score {ended.score()}"
+    expect scene.text(17).trim() == verdict(11 - housed, 16 - granted)
+  }
+}
+
+test "the verdict only says that all is well when it is" {
+  (sent_away, missed) = (each(0..=11), each(0..=16))
+  said = verdict(sent_away, missed)
+  expect said.contains("Not one grumble") == (sent_away == 0 and missed == 0)
+  expect sent_away == 0 or not said.contains("Everyone's in")
 }

@@ -79,6 +79,22 @@ test "? shows the rules, and no key builds behind them" {
   expect screen_after("?xlu" + each("?", " ", "\r")) == screen_after("")
 }
 
+test "the rules on the screen have the README's numbers" {
+  expect screen_after("?").contains(
+    each(
+      "your 6 stairs",
+      "an exit has 5",
+      "an open one has 4",
+      "down to 1",
+      "want light need 3",
+      "a home adds 1",
+      "adds 2. Those who want quiet can bear 1.",
+      "A short one is 4 or less.",
+      "5 a home, 2 a square, and 5 for each wish",
+    )
+  )
+}
+
 test "a terminal that's too small pauses the game, and can still quit" {
   var app = App.new(1), session = ui.Session.new(each((79, 24), (80, 23), (30, 5)))
   _ = render(edit session, edit app)
