@@ -61,6 +61,16 @@ pub fn Layout.with_room(self, room: Room) -> Layout {
   claim succeeds == is_legal(wanted)
   claim if succeeds { result.plan == wanted }
 
+  // A refusal blames the right room.
+  claim if fails :no_way_out { wanted.is_shut_in(room) }
+  claim if fails :shuts_in(index) {
+    index < @plan.rooms.size and wanted.is_shut_in(@plan.rooms[index])
+  }
+
+  claim if fails :on_room(index) {
+    index < @plan.rooms.size and any square in room { @plan.rooms[index].has(square) }
+  }
+
   plan = @plan.with_room(room)
   for square in room {
     if @obstacle(square) is some(refusal) { fail refusal }

@@ -18,6 +18,11 @@ test "a room is refused if it shuts a neighbor in, until a stair leads over it" 
   expect one_home().with_stair(boot.square_at(7, 8)).with_room(blocker).ways_out[0].size == 11
 }
 
+test "a refusal names the room that would be shut in, when that isn't the first" {
+  layout = built(0, "aaa^").with_room(squares([(0, 8), (1, 8), (2, 8)]))
+  expect layout.with_room(squares([(4, 8), (5, 8), (6, 8)])) fails :shuts_in(1)
+}
+
 test "a stair needs a free square with no lace" {
   expect one_home().with_stair(boot.square_at(11, 0)) fails :outside_boot
   expect one_home().with_stair(boot.square_at(0, 8)) fails :on_room(0)

@@ -43,6 +43,18 @@ test "the list of families shows how everyone would fare after building what's h
   }
 }
 
+test "good news is green, and bad news is red" {
+  for scene in scenes.of_game(each(scenes.games)) {
+    for cell in scene.cells.flat_map(row => row) {
+      if cell.glyph == '✓' { expect cell.style.color is :green }
+      if cell.glyph == '✗' { expect cell.style.color is :red }
+    }
+
+    if scene.built.is_over() { continue }
+    expect (scene.cells[22][1].style.color is :red) == (scene.offered is none)
+  }
+}
+
 table asked_for(wish: Wish) -> Str {
   :light       => "light"
   :quiet       => "quiet"

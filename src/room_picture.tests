@@ -81,3 +81,12 @@ test "just what's held is highlighted, and it's crossed out just when it's refus
     }
   }
 }
+
+test "all of a refused room is red, and none of an allowed one" {
+  for scene in scenes.of_game(each(scenes.games)) {
+    for at in spots_inside().filter(it => scene.held.has(it)) {
+      expect scene.styles(at).count(style => style.color == :numbered(160))
+        == if scene.offered is none { 8 } else { 0 }
+    }
+  }
+}

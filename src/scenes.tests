@@ -42,10 +42,13 @@ pub fn Scene.art(self, at: Int) -> [Text; 2] {
   [@text(y, x, x + 4), @text(y + 1, x, x + 4)]
 }
 
-pub fn Scene.style(self, at: Int) -> Style {
+pub fn Scene.styles(self, at: Int) -> List<Style> {
   (x, y) = corner(at)
-  @cells[y][x].style
+  [y, y + 1].flat_map(row => @cells[row][x..x + 4].map(cell => cell.style))
 }
+
+// No door, window or writing is ever in a spot's top left corner.
+pub fn Scene.style(self, at: Int) -> Style { @styles(at)[0] }
 
 // The screen's row for the family that arrives in this turn, in the list of families.
 pub fn roster_row(turn: Int) -> Int { 11 + turn }

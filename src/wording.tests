@@ -30,6 +30,17 @@ test "the forecast tells of what a family would gain" {
     == "A stair fits here: +5. The Hoopers would get a short climb."
 }
 
+test "the forecast puts a loss before a gain, since it only has space for one" {
+  var game = Game.new(1)
+  while game.newcomer().family != :gusset { game.send_away() }
+
+  // They already hear one stair. Another, at their door, leads across to the one in the toe.
+  for square in squares([(7, 8), (9, 8), (11, 8)]) { game.build_stair(square) }
+  game.move_in(squares([(8, 6), (8, 7), (9, 7)]))
+  expect forecast(game, game.after_stair(10, 7))
+    == "A stair fits here. The Gussets would lose their quiet. (And 1 more.)"
+}
+
 test "a refusal names the family that it protects" {
   expect refusal(with_muslins(), :shuts_in(0)) == "That would shut the Muslins in."
 }
