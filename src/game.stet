@@ -58,9 +58,7 @@ fn order_of_arrival(edit rng: random.Rng) -> List<Family> {
   claim every family: Family { result.has(family) }
 
   var families = Family.all.map(family => family)
-  spec listed = families
   rng.shuffle(edit families)
-  proof permutation_distinct(families, listed, family => family)
   families
 }
 
