@@ -13,6 +13,8 @@
 5. Every home has some daylight.
 6. I can't build more stairs than I was given.
 7. The score lists all eleven households, and judges each by the boot as it ends up, not as it was when they moved in.
+8. A family lives in one room at most.
+9. What the screen shows is true of the boot as it would be after building what's held, or as it stands if that's refused. The title's score and stairs count only what has been built.
 
 ## Other rules
 - A room needs nothing under it. It can be turned, but not mirrored.
@@ -21,7 +23,7 @@
 - The Bobbins, Cobbles and Hoopers are loud.
 - A room may cover a lace or an exit, which is then no use to anyone, including its own family.
 - A family can stand on top of a lace or a stair, or on its own roof. Nobody jumps, drops, or leaves by an eyelet.
-- A stair can go on any free square that has no lace, even in midair. It blocks no light, and only undo takes it back.
+- A stair can go on any free square that has no lace, even in midair. It blocks no light, and only undo takes it back. On an eyelet or the toe hole it's drawn in their place, but they still work.
 - Squares that meet only at a corner pass no light or noise.
 - The game ends as soon as the eleventh family is housed or sent away. Spare stairs score nothing.
 - Undo goes back as far as the first family, even from the final score.
