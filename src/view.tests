@@ -19,6 +19,10 @@ test "the held room shows its way out, or that it's refused" {
   expect screen_after("k").count("><") == 3 and not screen_after("k").contains("••")
 }
 
+test "a stair that's held over the newcomers' card can still be seen" {
+  expect screen_after("skkkkkkkklllllllll").contains("╭><╮")
+}
+
 test "the arrows and Enter do the same as the letters and Space" {
   expect screen_after("\x1b[A\x1b[C\x1b[C\x1b[B\x1b[D\r") == screen_after("klljh ")
   expect screen_after("klljh ") != screen_after(" ")
