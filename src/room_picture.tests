@@ -90,3 +90,15 @@ test "all of a refused room is red, and none of an allowed one" {
     }
   }
 }
+
+test "all of what's held can be seen, wherever on the grid it's carried" {
+  for scene in scenes.of_tour(each("1", "2", "3", "s")) {
+    for at in scene.held {
+      expect scene.style(at).reverse
+      if scene.offered is none {
+        expect scene.art(at)[0].contains("><")
+        expect scene.styles(at).all(style => style.color == :numbered(160))
+      }
+    }
+  }
+}

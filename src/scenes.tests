@@ -178,6 +178,21 @@ pub fn of_game(script: Script) -> List<Scene> {
   player.seen
 }
 
+// Picks something up with a key, and carries it all over the grid, row by row.
+pub fn of_tour(key: Str) -> List<Scene> {
+  var player = Player(1)
+  player.press(key)
+  for row in 0..9 {
+    for _ in 0..11 {
+      player.press(if row % 2 == 0 { "l" } else { "h" })
+    }
+
+    player.press("k")
+  }
+
+  player.seen
+}
+
 test "the games reach the scenes in which a slip would show" {
   set_time_limit(120s)
   scenes = games.flat_map(script => of_game(script))
