@@ -61,9 +61,27 @@ table asked_for(wish: Wish) -> Str {
   :short_climb => "a short climb"
 }
 
+// The card's columns and rows on the screen.
+fn card_cells() -> List<(Int, Int)> { List.filled_by(47 * 7, i => (33 + i % 47, 2 + i / 47)) }
+
+fn shows_whole_card(scene: Scene) -> Bool {
+  not scene.built.is_over() and not card_cells().any(((x, y)) => scene.holds_over(x, y))
+}
+
+test "what's held over the card leaves the rest of it as it was" {
+  tour = scenes.of_tour(each("1", "2", "3", "s"))
+  before = tour[1]
+  expect shows_whole_card(before) and not tour.all(scene => shows_whole_card(scene))
+  for scene in tour[1..] {
+    for (x, y) in card_cells() {
+      expect scene.holds_over(x, y) or scene.cells[y][x] == before.cells[y][x]
+    }
+  }
+}
+
 test "the card says who has come, what they want and whether they're loud" {
   for scene in scenes.of_game(each(scenes.games)) {
-    if scene.built.is_over() { continue }
+    if not shows_whole_card(scene) { continue }
     family = scene.built.order[scene.built.turn]
     wishes = model.wishes(family).map(wish => asked_for(wish)).join(" and ")
     expect scene.text(2, from: 33).trim() == "The {surname(family)}s  want {wishes}"
@@ -86,7 +104,7 @@ fn pictured(scene: Scene, choice: Int, paint: Str) -> List<Int> {
 
 test "the card shows the three shapes, and marks the one that's held, the way that it's turned" {
   for scene in scenes.of_game(each(scenes.games)) {
-    if scene.built.is_over() { continue }
+    if not shows_whole_card(scene) { continue }
     for choice in 0..3 {
       is_held = not scene.app.is_holding_stair and scene.held.size == 3 + choice
       spots = pictured(scene, choice, if is_held { "██" } else { "▒▒" })

@@ -37,6 +37,10 @@ pub fn Scene.text(self, row: Int, from: Int = 0, to: Int = 80) -> Text {
 // A spot takes up four columns and two rows of the screen.
 fn corner(at: Int) -> (Int, Int) { (at % width * 4 - 2, at / width * 2) }
 
+pub fn Scene.holds_over(self, column: Int, row: Int) -> Bool {
+  @held.map(at => corner(at)).any(((x, y)) => x <= column < x + 4 and y <= row < y + 2)
+}
+
 pub fn Scene.art(self, at: Int) -> [Text; 2] {
   (x, y) = corner(at)
   [@text(y, x, x + 4), @text(y + 1, x, x + 4)]

@@ -100,7 +100,6 @@ fn draw_ending(edit frame: Frame, app: App) {
 
 fn draw_turn(edit frame: Frame, app: App) {
   prospect = app.prospect()
-  draw_held(edit frame, app, prospect)
   panels.draw_title(edit frame, app.game)
   panels.draw_newcomer(edit frame, app)
   panels.draw_roster(
@@ -120,6 +119,9 @@ fn draw_turn(edit frame: Frame, app: App) {
     "u undo",
     "? help",
   ])
+
+  // This comes last, since what's held can be moved over the newcomers' card.
+  draw_held(edit frame, app, prospect)
 }
 
 // Shows the boot as it would be after building what's held, if that's allowed.
