@@ -45,6 +45,12 @@ test "the screen says why a room is refused" {
   expect screen_after(" jlll").contains("That would shut the Hoopers in.")
 }
 
+test "a room that's beside a lace isn't told that it needs one" {
+  // The lower lace stops short of the sole, so it leads nowhere.
+  screen = screen_after("lllllkk")
+  expect screen.contains("no way out") and not screen.contains("needs a path, a lace")
+}
+
 test "the screen counts the stairs, and lists who was sent away" {
   expect screen_after("s l ").contains("Stairs 4")
   expect screen_after("x").contains("Hooper!   sent away")
@@ -75,6 +81,12 @@ test "f says when a shape fits nowhere, until something changes" {
   crowded = "3f ".repeat(10) + "f"
   expect screen_after(crowded).contains("fits nowhere")
   expect not screen_after(crowded + each("1", "s", "x", "u")).contains("fits nowhere")
+}
+
+test "f doesn't suggest a stair when there are none left" {
+  screen = screen_after("skkkkkkkk l l ll l j " + "3f ".repeat(10) + "f")
+  expect screen.contains("Stairs 0") and screen.contains("fits nowhere")
+  expect not screen.contains("add a stair")
 }
 
 test "? shows the rules, and no key builds behind them" {
