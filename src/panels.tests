@@ -142,10 +142,12 @@ fn true_refusals(scene: Scene) -> List<Text> {
     for turn, family in built.order {
       if not tried.is_shut_in(family) { continue }
       reasons.push(
-        if turn == built.turn {
-          "They'd have no way out. A side wall needs a path, a lace or a stair beside it."
-        } else {
+        if turn != built.turn {
           "That would shut the {surname(family)}s in."
+        } else if scene.held.any(at => tried.can_stand(at - 1) or tried.can_stand(at + 1)) {
+          "They'd have no way out. They could step out, but not reach the cuff or toe."
+        } else {
+          "They'd have no way out. A side wall needs a path, a lace or a stair beside it."
         }
       )
     }
@@ -207,6 +209,7 @@ test "the message under the boot is true, and each kind of message turns up" {
     messages.add(message)
     if message.contains("fits nowhere") {
       expect has_no_place(scene)
+      expect message.contains("add a stair") == (scene.built.stairs_left() > 0)
     } else if scene.offered is some(next) {
       expect message == true_forecast(scene.built, next)
     } else {
@@ -215,8 +218,9 @@ test "the message under the boot is true, and each kind of message turns up" {
   }
 
   kinds = [
-    "the leather", "live there", "in the way", "a lace to climb", "no stairs left", "no way out",
-    "would shut", "fits nowhere", "would lose", "would get", " more.)", ": -",
+    "the leather", "live there", "in the way", "a lace to climb", "no stairs left",
+    "A side wall needs", "could step out", "would shut", "add a stair", "Try another, or",
+    "would lose", "would get", " more.)", ": -",
   ]
   expect kinds.filter(kind => not messages.any(message => message.contains(kind))) == []
 }
