@@ -34,7 +34,8 @@ pub type Refusal =
   | outside_boot
   | on_room(room: Size)
   | on_stair
-  | no_way_out
+  | no_doorstep
+  | dead_end
   | shuts_in(room: Size)
   | on_lace
   | no_stairs_left
@@ -62,7 +63,8 @@ pub fn Layout.with_room(self, room: Room) -> Layout {
   claim if succeeds { result.plan == wanted }
 
   // A refusal blames the right room.
-  claim if fails :no_way_out { wanted.is_shut_in(room) }
+  claim if fails :no_doorstep { wanted.is_shut_in(room) }
+  claim if fails :dead_end { wanted.is_shut_in(room) }
   claim if fails :shuts_in(index) {
     index < @plan.rooms.size and wanted.is_shut_in(@plan.rooms[index])
   }
@@ -78,7 +80,8 @@ pub fn Layout.with_room(self, room: Room) -> Layout {
 
   ways_out = plan.ways_out()
   if ways_out.find_where(route => route.is_empty()) is some(index) {
-    fail if index == @plan.rooms.size { Refusal.no_way_out } else { Refusal.shuts_in(index) }
+    if index < @plan.rooms.size { fail Refusal.shuts_in(index) }
+    fail if plan.has_doorstep(room) { Refusal.dead_end } else { Refusal.no_doorstep }
   }
 
   Layout { plan, ways_out }

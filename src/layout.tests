@@ -9,7 +9,8 @@ test "a room is refused over leather, a room or a stair" {
 }
 
 test "a room is refused if its own family couldn't get out" {
-  expect one_home().with_room(squares([(0, 5), (1, 5), (2, 5)])) fails :no_way_out
+  expect one_home().with_room(squares([(0, 5), (1, 5), (2, 5)])) fails :no_doorstep
+  expect one_home().with_room(squares([(4, 6), (5, 6), (6, 6)])) fails :dead_end
 }
 
 test "a room is refused if it shuts a neighbor in, until a stair leads over it" {

@@ -105,7 +105,10 @@ fn append_measure(edit frame: Frame, household: Household, wish: Wish) {
 }
 
 pub fn draw_prospect(edit frame: Frame, app: App, prospect: Prospect) {
-  if app.fits_nowhere { return frame.put(1, message_row, wording.fits_nowhere, bad) }
+  if app.fits_nowhere {
+    return frame.put(1, message_row, wording.fits_nowhere(app.game), bad)
+  }
+
   match prospect {
     :allowed(next) => frame.put(1, message_row, wording.forecast(app.game, next), bold)
     :refused(reason) => frame.put(1, message_row, wording.refusal(app.game, reason), bad)

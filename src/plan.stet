@@ -38,6 +38,13 @@ pub fn Plan.has_footing(self, square: Square) -> Bool {
   @is_ladder(square) or @is_ladder(below) or not @is_open(below)
 }
 
+// Whether there's anywhere to stand beside a room, even if it leads nowhere.
+pub fn Plan.has_doorstep(self, room: [Square]) -> Bool {
+  room.any(
+    square => boot.around(square).any(near => boot.is_beside(square, near) and @has_footing(near))
+  )
+}
+
 pub fn Plan.can_step(self, from: Square, to: Square) -> Bool {
   is_joined = boot.is_beside(from, to)
     or (boot.is_just_above(from, to) and @is_ladder(to))

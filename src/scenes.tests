@@ -159,9 +159,15 @@ const full_house: List<Text> = [
 // on the toe hole and on an eyelet too, and a seventh is tried.
 const shortcut: List<Text> = ["slllllllj", "1lk", "slljj", "l", "1rrhk", "shhhk", "h", "h", "h"]
 
+// Every stair is used up, and then large rooms are built until one fits nowhere.
+const no_stairs_left: List<Text> = [
+  "skkkkkkkk", "l", "l", "ll", "l", "j", "3f", "3f", "3f", "3f", "3f",
+]
+
 pub const games: List<Script> = [
   Script { seed: 1, opening: full_house },
   Script { seed: 1, opening: shortcut },
+  Script { seed: 1, opening: no_stairs_left },
   Script { seed: 2 },
   Script { seed: 3 },
   Script { seed: 4 },

@@ -3,8 +3,10 @@ import ./family { Wish }
 import ./game { Game }
 import ./layout { Refusal }
 
-pub const fits_nowhere =
-  "This shape fits nowhere. Try another, add a stair, or send them away with x."
+pub fn fits_nowhere(game: Game) -> Text {
+  stair = if game.layout.stairs_left() > 0 { " add a stair," } else { "" }
+  "This shape fits nowhere. Try another,{stair} or send them away with x."
+}
 
 pub fn wishes(list: [Wish]) -> Text { list.map(wish => wish.title).join(" and ") }
 
@@ -13,7 +15,8 @@ pub fn refusal(game: Game, reason: Refusal) -> Text {
     :outside_boot => "That would poke through the leather."
     :on_room(room) => "The {game.residents[room].plural()} already live there."
     :on_stair => "There's a stair in the way."
-    :no_way_out => "They'd have no way out. A side wall needs a path, a lace or a stair beside it."
+    :no_doorstep => "They'd have no way out. A side wall needs a path, a lace or a stair beside it."
+    :dead_end => "They'd have no way out. They could step out, but not reach the cuff or toe."
     :shuts_in(room) => "That would shut the {game.residents[room].plural()} in."
     :on_lace => "There's already a lace to climb there."
     :no_stairs_left => "There are no stairs left. Press s to go back to the room."
