@@ -33,6 +33,11 @@ test "s picks up a stair, and u takes it back" {
   expect screen_after("s k").contains("╟──╢") and not screen_after("s ku").contains("╟──╢")
 }
 
+test "a stair doesn't hide an eyelet, or the hole in the toe" {
+  expect screen_after("slllllkkkkkkk h").contains("╟()╢")
+  expect screen_after("slllllllllll h").contains("╟──→")
+}
+
 test "the screen introduces the newcomers, and forecasts their home" {
   screen = screen_after("2")
   expect screen.contains("The Hoopers  want light and a short climb") and screen.contains("Loud!")
