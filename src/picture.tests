@@ -71,3 +71,20 @@ test "the footprints are the newcomers' shortest way out, and nobody else's" {
     }
   }
 }
+
+test "without color, squares only look alike if the same things are in them" {
+  set_time_limit(120s)
+  var meanings = Map<[Text; 2], (u8, Bool)>()
+  for scene in scenes.games.flat_map(script => scenes.of_game(script)) {
+    trodden = footprints(scene)
+    for at in visible_air(scene).filter(it => not trodden.has(it)) {
+      // The cuff is a lace, with arrows above it.
+      feature: u8 = if bare_boot[at] == '^' { '|' } else { bare_boot[at] }
+      meaning = (feature, scene.shown().things[at] is :stair)
+      expect meanings.get_or_insert(scene.art(at), meaning) == meaning
+    }
+  }
+
+  // That's lining, eyelets and the toe hole, each with a stair and without, and laces.
+  expect Set.of(meanings.values()).size == 7
+}
