@@ -23,7 +23,7 @@
 - The Bobbins, Cobbles and Hoopers are loud.
 - A room may cover a lace or an exit, which is then no use to anyone, including its own family.
 - A family can stand on top of a lace or a stair, or on its own roof. Nobody jumps, drops, or leaves by an eyelet.
-- A stair can go on any free square that has no lace, even in midair. It blocks no light, and only undo takes it back. On an eyelet or the toe hole it's drawn in their place, but they still work.
+- A stair can go on any free square that has no lace, even in midair. It blocks no light, and only undo takes it back. An eyelet or the toe hole still works behind it, and still shows.
 - Squares that meet only at a corner pass no light or noise.
 - The game ends as soon as the eleventh family is housed or sent away. Spare stairs score nothing.
 - Undo goes back as far as the first family, even from the final score.

@@ -22,8 +22,6 @@ const cotton: Color = :numbered(230)
 const wood: Color = :numbered(180)
 const footprint: Color = :numbered(120)
 
-const stair_art = ["╟──╢", "╟──╢"]
-
 pub fn corner(square: Square) -> (Int, Int) {
   (left + boot.column_of(square) * square_width, top + boot.row_of(square) * square_height)
 }
@@ -33,6 +31,13 @@ table feature_art(feature: Feature) -> [Str; 2] {
   :eyelet             => ["▗▀▀▖", "▝▄▄▘"]
   :lace or :cuff      => [" \u{2572}\u{2571} ", " \u{2571}\u{2572} "]
   :toe_hole           => ["    ", "   →"]
+}
+
+// An opening still works behind a stair, so it shows through.
+table stair_art(behind: Feature) -> [Str; 2] {
+  :eyelet   => ["╟()╢", "╟──╢"]
+  :toe_hole => ["╟──╢", "╟──→"]
+  else      => ["╟──╢", "╟──╢"]
 }
 
 pub fn put_square(edit frame: Frame, square: Square, art: [Str], style: Style) {
@@ -64,7 +69,7 @@ pub fn draw_boot(edit frame: Frame, layout: Layout, route: [Square]) {
 
     put_square(edit frame, square, feature_art(feature), style)
     if layout.plan.stairs.has(square) {
-      put_square(edit frame, square, stair_art, Style {
+      put_square(edit frame, square, stair_art(feature), Style {
         ..style,
         color: if feature is :eyelet { brass } else { wood },
       })

@@ -18,6 +18,8 @@ test "each open square shows what's there, whether it has enough light and wheth
     (walks, light, trodden) = (shown.distances(true), shown.daylight(), footprints(scene))
     for at in visible_air(scene) {
       var expected: [Text; 2] = match bare_boot[at] {
+        'o' if shown.things[at] is :stair => ["╟()╢", "╟──╢"]
+        '>' if shown.things[at] is :stair => ["╟──╢", "╟──→"]
         _ if shown.things[at] is :stair => ["╟──╢", "╟──╢"]
         'o' => ["▗▀▀▖", "▝▄▄▘"]
         '|' | '^' => [" \u{2572}\u{2571} ", " \u{2571}\u{2572} "]

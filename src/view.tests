@@ -34,8 +34,8 @@ test "s picks up a stair, and u takes it back" {
 }
 
 test "a stair doesn't hide an eyelet, or the hole in the toe" {
-  expect screen_after("slllllkkkkkkk h").contains("╟()╢")
-  expect screen_after("slllllllllll h").contains("╟──→")
+  expect screen_after("slllllkkkkkk h").contains("╟()╢")
+  expect screen_after("sjlllllllllll h").contains("╟──→")
 }
 
 test "the screen introduces the newcomers, and forecasts their home" {
