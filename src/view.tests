@@ -139,6 +139,13 @@ test "the held room stands out without color" {
   expect held.contains("Welt") and not held.contains("Hooper")
 }
 
+test "the Muslins' shapes aren't white, since the terminal may be" {
+  var app = App.new(1)
+  while app.game.newcomer().family != :muslin { app.send_away() }
+  shapes = page(app).runs()[5].filter(run => run.text.contains("██"))
+  expect shapes.size == 1 and shapes[0].style.color != :numbered(254)
+}
+
 test "no run of keys breaks the game, and undo leads all the way back" (
   seed: u32,
   choices: [u8; 12],
