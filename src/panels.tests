@@ -55,6 +55,19 @@ test "good news is green, and bad news is red" {
   }
 }
 
+test "whatever has the terminal's own background has one of its own colors, to suit any theme" {
+  for scene in scenes.of_game(each(scenes.games)) {
+    for y, row in scene.cells {
+      for x, cell in row {
+        is_scenery = y is 20 | 21 and x < 52  // The sole and the grass tell the player nothing.
+        if cell.style.background is :usual and not is_scenery {
+          expect cell.style.color is not (:numbered(_) | :rgb(_, _, _))
+        }
+      }
+    }
+  }
+}
+
 table asked_for(wish: Wish) -> Str {
   :light       => "light"
   :quiet       => "quiet"
