@@ -47,9 +47,7 @@ pub fn draw_newcomer(edit frame: Frame, app: App) {
       if is_held { bold } else { faint },
     )
     for (column, row) in shape.cells {
-      frame.put(x + 4 + 2 * column, 5 + row, if is_held { "██" } else { "▒▒" }, Style {
-        color: style.background,
-      })
+      frame.put(x + 4 + 2 * column, 5 + row, if is_held { "██" } else { "▒▒" }, plain)
     }
   }
 }
