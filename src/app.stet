@@ -1,7 +1,7 @@
 // What the player is holding, and what they can do with it. This knows nothing of the screen.
 import ./boot
 import ./game { Game }
-import ./layout { Layout, Refusal, has_place_for_stair, is_legal }
+import ./layout { Layout, Refusal, blames_rightly, has_place_for_stair, is_legal }
 import ./plan { Room }
 import ./shape { Shape }
 
@@ -114,9 +114,10 @@ pub fn App.prospect(self) -> Prospect {
       is_legal(plan.with_room(held))
     }
 
-  claim if result is :allowed(next) {
-    next.layout.plan
-      == if @is_holding_stair { plan.with_stair(held[0]) } else { plan.with_room(held) }
+  claim match result {
+    :allowed(next) if @is_holding_stair => next.has_added_stair(@game, held[0])
+    :allowed(next) => next.has_housed(@game, held)
+    :refused(reason) => @is_holding_stair or blames_rightly(plan, held, reason)
   }
 
   var next = copy @game
@@ -141,7 +142,7 @@ pub fn App.build(edit self) {
 }
 
 pub fn App.send_away(edit self) {
-  claim @game.turn == (old @game).turn + 1 and identical(@game.layout, (old @game).layout)
+  claim @game.has_sent_away(old @game)
   claim @remembers(old self)
 
   var next = copy @game

@@ -3,7 +3,7 @@ import random
 import ./boot { Square }
 import ./comfort { Household }
 import ./family { Family }
-import ./layout { Layout, has_place_for_stair, is_legal }
+import ./layout { Layout, Refusal, blames_rightly, has_place_for_stair, is_legal }
 import ./plan { Plan, Room }
 import ./shape { Shape }
 
@@ -72,17 +72,34 @@ pub fn Game.newcomer(self) -> Arrival {
   @arrivals[@turn]
 }
 
+// Whether this is `before` with the newcomers in this room, and nothing else changed.
+pub spec fn Game.has_housed(self, before: Game, room: Room) -> Bool {
+  not before.is_over()
+    and @layout.plan == before.layout.plan.with_room(room)
+    and @residents == before.residents + [before.arrivals[before.turn].family]
+    and @turn == before.turn + 1
+    and @seed == before.seed
+    and identical(@arrivals, before.arrivals)
+}
+
+// Whether this is `before` with one more stair. A stair takes nobody's turn.
+pub spec fn Game.has_added_stair(self, before: Game, square: Square) -> Bool {
+  @layout.plan.stairs == before.layout.plan.stairs + [square]
+    and @layout.plan.rooms == before.layout.plan.rooms
+    and identical(self, Game { ..before, layout: @layout })
+}
+
+// Whether this is `before` with the next family at the door, and nothing else changed.
+pub spec fn Game.has_sent_away(self, before: Game) -> Bool {
+  not before.is_over() and identical(self, Game { ..before, turn: before.turn + 1 })
+}
+
 pub fn Game.move_in(edit self, room: Room) {
   require not @is_over()
   claim if fails { identical(self, old self) }
   claim succeeds == is_legal((old @layout).plan.with_room(room))
-  claim if succeeds {
-    @layout.plan == (old @layout).plan.with_room(room)
-      and @residents == old @residents + [@arrivals[old @turn].family]
-      and @turn == old @turn + 1
-  }
-
-  claim @seed == old @seed and identical(@arrivals, old @arrivals)
+  claim if succeeds { @has_housed(old self, room) }
+  claim if fails Refusal(reason) { blames_rightly(@layout.plan, room, reason) }
 
   family = @newcomer().family
   @layout = @layout.with_room(room)
@@ -91,22 +108,16 @@ pub fn Game.move_in(edit self, room: Room) {
 }
 
 pub fn Game.build_stair(edit self, square: Square) {
-  spec before = (old @layout).plan
   claim if fails { identical(self, old self) }
-  claim succeeds == has_place_for_stair(before, square)
-  claim if succeeds {
-    @layout.plan.stairs == before.stairs + [square] and @layout.plan.rooms == before.rooms
-  }
-
-  // A stair takes nobody's turn.
-  claim identical(self, Game { ..old self, layout: @layout })
+  claim succeeds == has_place_for_stair((old @layout).plan, square)
+  claim if succeeds { @has_added_stair(old self, square) }
 
   @layout = @layout.with_stair(square)
 }
 
 pub fn Game.send_away(edit self) {
   require not @is_over()
-  claim identical(self, Game { ..old self, turn: old @turn + 1 })
+  claim @has_sent_away(old self)
   claim not @residents.has(@arrivals[old @turn].family)
 
   @turn += 1

@@ -40,6 +40,20 @@ pub type Refusal =
   | on_lace
   | no_stairs_left
 
+// Whether this is a true reason to refuse a room, and names a home of which it's true.
+pub spec fn blames_rightly(plan: Plan, room: Room, reason: Refusal) -> Bool {
+  wanted = plan.with_room(room)
+  match reason {
+    :outside_boot => any square in room { not boot.feature(square).is_inside }
+    :on_room(index) => index < plan.rooms.size
+      and any square in room { plan.rooms[index].has(square) }
+    :on_stair => any square in room { plan.stairs.has(square) }
+    :no_doorstep | :dead_end => wanted.is_shut_in(room)
+    :shuts_in(index) => index < plan.rooms.size and wanted.is_shut_in(plan.rooms[index])
+    :on_lace | :no_stairs_left => false
+  }
+}
+
 pub fn Layout.new() -> Layout {
   claim result.plan == Plan {}
 
@@ -61,17 +75,7 @@ pub fn Layout.with_room(self, room: Room) -> Layout {
   spec wanted = @plan.with_room(room)
   claim succeeds == is_legal(wanted)
   claim if succeeds { result.plan == wanted }
-
-  // A refusal blames the right room.
-  claim if fails :no_doorstep { wanted.is_shut_in(room) }
-  claim if fails :dead_end { wanted.is_shut_in(room) }
-  claim if fails :shuts_in(index) {
-    index < @plan.rooms.size and wanted.is_shut_in(@plan.rooms[index])
-  }
-
-  claim if fails :on_room(index) {
-    index < @plan.rooms.size and any square in room { @plan.rooms[index].has(square) }
-  }
+  claim if fails Refusal(reason) { blames_rightly(@plan, room, reason) }
 
   plan = @plan.with_room(room)
   for square in room {
