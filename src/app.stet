@@ -23,6 +23,10 @@ pub type App {
   row: Int = boot.rows - 1,
   past: List<Game> = [],
 }
+  // Nothing but a move or an undo changes the game, or what there is to undo.
+  claim every method except [build, send_away, undo, advance_to, switch_to] {
+    identical(@game, old @game) and identical(@past, old @past)
+  }
 
 // What would come of building what's being held.
 pub type Prospect = allowed(Game) | refused(Refusal)
