@@ -1,9 +1,10 @@
 # Notes
 
 ## Open questions
-- **Is a room ever refused for the daylight that it takes?** The spec's first line says that everyone must keep a share, but its refusals are only about overlaps and ways out. Here daylight seeps along open squares and fades to a glimmer, never to nothing, so a way out always brings a share of it. No room is refused over light. A family that *wants* light needs more than a glimmer, and can lose that.
+- **Is a room ever refused for the daylight that it takes?** The spec's first line says that everyone must keep a share, but its refusals are only about overlaps and ways out. Here daylight seeps along open squares and fades to a glimmer, never to nothing, so a way out always brings a share of it. No room is refused over light. A family that *wants* light needs more than a glimmer, and can lose that, with a warning and at a cost of 5 points. The alternative is to refuse such a room.
 - **Does a climb count level steps?** Here it does. It's the number of squares from the door to the outside, along or up or down.
 - **What if a family doesn't fit?** The player sends it away, and it scores nothing.
+- **Should q and n ask first?** Here one press of q ends a game, and one of n at the final score replaces it. Undo can't bring either back, though the game's number gives the same deal again.
 
 ## Rules that must always hold
 1. Rooms never overlap, and never poke out of the boot or sit on a stair.
@@ -21,9 +22,11 @@
 - Each family is offered one room of three squares, one of four and one of five. Its wishes are the same in every game, and the game's number decides the order of arrival and the shapes.
 - The Aglets, Cobbles, Darners, Hoopers, Inkles and Tassels want light. The Darners, Fleeces, Gussets, Inkles and Muslins want quiet. The Bobbins, Gussets, Hoopers, Tassels and Welts want a short climb.
 - The Bobbins, Cobbles and Hoopers are loud.
-- A room may cover a lace or an exit, which is then no use to anyone, including its own family.
+- A room may cover a lace or an exit, which is then no use to anyone, including its own family. The arrows above the cuff stay when it's covered.
 - A family can stand on top of a lace or a stair, or on its own roof. Nobody jumps, drops, or leaves by an eyelet.
 - A stair can go on any free square that has no lace, even in midair. It blocks no light, and only undo takes it back. An eyelet or the toe hole still works behind it, and still shows.
+- What's held can be moved outside the boot, where it's drawn over the newcomers' card.
+- f only finds places for rooms, so it puts down a held stair.
 - Squares that meet only at a corner pass no light or noise.
 - The game ends as soon as the eleventh family is housed or sent away. Spare stairs score nothing.
 - Undo goes back as far as the first family, even from the final score.
