@@ -38,6 +38,26 @@ test "a stair doesn't hide an eyelet, or the hole in the toe" {
   expect screen_after("sjlllllllllll h").contains("╟──→")
 }
 
+// Builds five stairs, and holds the Hoopers' room over the cuff.
+const over_cuff = "slllj k k k k 1rrkkkk"
+
+test "the cuff has no arrows under a room that's allowed or built, until that's undone" {
+  (held, built) = (screen_after(over_cuff), screen_after("{over_cuff} "))
+  expect held.contains("It fits: +16.") and built.contains("Score 16")
+  expect held.count("↑↑") == 0 and built.count("↑↑") == 0
+  expect screen_after("{over_cuff} ujjjjjjjjhhh").contains("↑↑")
+}
+
+test "the cuff keeps its arrows under a room that's refused" {
+  screen = screen_after("kkkkkkkklll")
+  expect screen.contains("no way out") and screen.contains("↑↑")
+}
+
+test "the finished boot only points to the exit that's open" {
+  screen = screen_after("{over_cuff} {"x".repeat(10)}\t")
+  expect screen.count("↑↑") == 0 and screen.count("→") == 1
+}
+
 test "the screen introduces the newcomers, and forecasts their home" {
   screen = screen_after("2")
   expect screen.contains("The Hoopers  want light and a short climb") and screen.contains("Loud!")
