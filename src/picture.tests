@@ -40,6 +40,43 @@ test "each open square shows what's there, whether it has enough light and wheth
   }
 }
 
+// What there is on a spot, or over it.
+fn situation(scene: Scene, at: Int) -> Text {
+  if scene.held.has(at) {
+    verdict = if scene.offered is none { "refused" } else { "allowed" }
+    return "{verdict} {if scene.app.is_holding_stair { "stair" } else { "room" }}"
+  }
+
+  match scene.built.things[at] {
+    :nothing_built => "nothing"
+    :stair => "stair"
+    :home(_) if scene.built.is_over() => "home at the end"
+    :home(_) => "home"
+  }
+}
+
+test "an exit has its arrow exactly when no room covers it" {
+  set_time_limit(120s)
+  seen = scenes.games.flat_map(script => scenes.of_game(script))
+    + ["1", "2", "3", "s"].flat_map(key => scenes.of_tour(key))
+  var met = Set<Text>(), wrong = Set<Text>()
+  for (mark, arrow, x, y) in [(u8('^'), "↑↑", 15, 1), (u8('>'), "→", 49, 19)] {
+    exit = bare_boot.find(mark) else panic("the boot has both exits")
+    for scene in seen {
+      if not scene.shows_boot() { continue }
+      label = "{arrow} {situation(scene, exit)}"
+      has_arrow = scene.text(y, x, x + arrow.char_count()) == arrow
+      met.add(label)
+      if has_arrow != scene.shown().is_air(exit) { wrong.add(label) }
+    }
+  }
+
+  expect wrong.keys() == []
+
+  // The toe is seen in all eight situations, and the cuff in six, since no stair can go there.
+  expect met.size == 8 + 6
+}
+
 test "a square is more golden than another just when it has more light" {
   var shades = Set<(Int, Int)>()
   for scene in scenes.of_game(each(scenes.games)) {

@@ -164,10 +164,16 @@ const no_stairs_left: List<Text> = [
   "skkkkkkkk", "l", "l", "ll", "l", "j", "3f", "3f", "3f", "3f", "3f",
 ]
 
+// Five stairs join the two exits, and the Hoopers then build over one of them.
+const covered_cuff: List<Text> = ["slllj", "k", "k", "k", "k", "1rrkkkk"]
+const covered_toe: List<Text> = ["slllj", "k", "k", "k", "k", "1rrrlllllllljjjj"]
+
 pub const games: List<Script> = [
   Script { seed: 1, opening: full_house },
   Script { seed: 1, opening: shortcut },
   Script { seed: 1, opening: no_stairs_left },
+  Script { seed: 1, opening: covered_cuff },
+  Script { seed: 1, opening: covered_toe },
   Script { seed: 2 },
   Script { seed: 3 },
   Script { seed: 4 },
