@@ -53,6 +53,12 @@ test "the cuff keeps its arrows under a room that's refused" {
   expect screen.contains("no way out") and screen.contains("↑↑")
 }
 
+test "the toe keeps its arrow under a held stair, or a room that's refused" {
+  (stair, room) = (screen_after("sjlllllllllll"), screen_after("rrrllllllllll"))
+  expect stair.contains("A stair fits here") and room.contains("no way out")
+  expect stair.contains("╠══→") and room.contains("──→")
+}
+
 test "the finished boot only points to the exit that's open" {
   screen = screen_after("{over_cuff} {"x".repeat(10)}\t")
   expect screen.count("↑↑") == 0 and screen.count("→") == 1
