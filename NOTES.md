@@ -16,13 +16,14 @@
 7. The score lists all eleven households, and judges each by the boot as it ends up, not as it was when they moved in.
 8. A family lives in one room at most.
 9. What the screen shows is true of the boot as it would be after building what's held, or as it stands if that's refused. The title's score and stairs count only what has been built.
+10. The picture marks an exit with its arrow exactly when no room covers it. A held room counts only if it's allowed, so the toe's arrow shows through a refused room, and through a held stair.
 
 ## Other rules
 - A room needs nothing under it. It can be turned, but not mirrored.
 - Each family is offered one room of three squares, one of four and one of five. Its wishes are the same in every game, and the game's number decides the order of arrival and the shapes.
 - The Aglets, Cobbles, Darners, Hoopers, Inkles and Tassels want light. The Darners, Fleeces, Gussets, Inkles and Muslins want quiet. The Bobbins, Gussets, Hoopers, Tassels and Welts want a short climb.
 - The Bobbins, Cobbles and Hoopers are loud.
-- A room may cover a lace or an exit, which is then no use to anyone, including its own family. The arrows above the cuff stay when it's covered.
+- A room may cover a lace or an exit, which is then no use to anyone, including its own family.
 - A family can stand on top of a lace or a stair, or on its own roof. Nobody jumps, drops, or leaves by an eyelet.
 - A stair can go on any free square that has no lace, even in midair. It blocks no light, and only undo takes it back. An eyelet or the toe hole still works behind it, and still shows.
 - What's held can be moved outside the boot, where it's drawn over the newcomers' card.

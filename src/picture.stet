@@ -5,6 +5,7 @@ import ./boot { Feature, Square }
 import ./comfort
 import ./daylight
 import ./layout { Layout }
+import ./plan { Plan }
 
 // In terminal cells. This size looks about square.
 pub const square_width = 4
@@ -55,7 +56,7 @@ table sunlit(light: daylight.Light) -> Color {
 
 // Draws everything but the rooms, with footprints along a route.
 pub fn draw_boot(edit frame: Frame, layout: Layout, route: [Square]) {
-  draw_leather(edit frame)
+  draw_leather(edit frame, layout.plan)
   light = daylight.in_squares(layout.plan)
   walks = layout.plan.shortest_walks()
   for square in 0..boot.square_count {
@@ -89,8 +90,16 @@ pub fn draw_boot(edit frame: Frame, layout: Layout, route: [Square]) {
   }
 }
 
+// A held stair or a refused room doesn't shut the toe hole, so its arrow shows through them.
+pub fn draw_arrow_through(edit frame: Frame, plan: Plan, held: [Square], style: Style) {
+  for square in held.filter(it => boot.feature(it) is :toe_hole and plan.is_open(it)) {
+    (x, y) = corner(square)
+    frame.put(x + square_width - 1, y + 1, "→", style)
+  }
+}
+
 // Paints a slightly larger patch behind each square, which leaves a rim once the squares are drawn.
-fn draw_leather(edit frame: Frame) {
+fn draw_leather(edit frame: Frame, plan: Plan) {
   for square in 0..boot.square_count {
     if not boot.feature(square).is_inside { continue }
     (x, y) = corner(square)
@@ -101,7 +110,10 @@ fn draw_leather(edit frame: Frame) {
   for square in 0..boot.square_count {
     (x, y) = corner(square)
     match boot.feature(square) {
-      :cuff => frame.put(x, y - 1, " ↑↑ ", Style { bold: true })
+      :cuff => {
+        arrows = if plan.is_open(square) { " ↑↑ " } else { "    " }
+        frame.put(x, y - 1, arrows, Style { bold: true })
+      }
       :toe_hole => for row in 0..square_height {
         frame.put(x + square_width, y + row, "  ", Style {})
       }

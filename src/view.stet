@@ -131,6 +131,7 @@ fn draw_held(edit frame: Frame, app: App, prospect: Prospect) {
     :allowed(next) if app.is_holding_stair => {
       draw_game(edit frame, next)
       picture.put_square(edit frame, held[0], ["╠══╣", "╠══╣"], allowed)
+      picture.draw_arrow_through(edit frame, next.layout.plan, held, allowed)
     }
     :allowed(next) => draw_game(edit frame, next, visitor: app.game.newcomer().family)
     :refused(_) => {
@@ -140,6 +141,8 @@ fn draw_held(edit frame: Frame, app: App, prospect: Prospect) {
         (x, y) = picture.corner(square)
         frame.put(x + 1, y, "><", refused)
       }
+
+      picture.draw_arrow_through(edit frame, app.game.layout.plan, held, refused)
     }
   }
 }
