@@ -1,10 +1,7 @@
 # Notes
 
 ## Open questions
-- **Is a room ever refused for the daylight that it takes?** The spec's first line says that everyone must keep a share, but its refusals are only about overlaps and ways out. Here daylight seeps along open squares and fades to a glimmer, never to nothing, so a way out always brings a share of it. No room is refused over light. A family that *wants* light needs more than a glimmer, and can lose that, with a warning and at a cost of 5 points. The alternative is to refuse such a room.
-- **Does a climb count level steps?** Here it does. It's the number of squares from the door to the outside, along or up or down.
-- **What if a family doesn't fit?** The player sends it away, and it scores nothing.
-- **Should q and n ask first?** Here one press of q ends a game, and one of n at the final score replaces it. Undo can't bring either back, though the game's number gives the same deal again.
+None.
 
 ## Rules that must always hold
 1. Rooms never overlap, and never poke out of the boot or sit on a stair.
@@ -17,8 +14,12 @@
 8. A family lives in one room at most.
 9. What the screen shows is true of the boot as it would be after building what's held, or as it stands if that's refused. The title's score and stairs count only what has been built.
 10. The picture marks an exit with its arrow exactly when no room covers it. A held room counts only if it's allowed, so the toe's arrow shows through a refused room, and through a held stair.
+11. Pressing q and then staying leaves everything as it was: the boot, what I'm holding and where, the page that I'm on, and all that I can undo.
 
 ## Other rules
+- No room is refused for the daylight that it takes. A light of 1 is a share, and a lost wish costs its points.
+- A climb counts level steps, as well as those up and down.
+- A family that doesn't fit is sent away by the player, and scores nothing.
 - A room needs nothing under it. It can be turned, but not mirrored.
 - Each family is offered one room of three squares, one of four and one of five. Its wishes are the same in every game, and the game's number decides the order of arrival and the shapes.
 - The Aglets, Cobbles, Darners, Hoopers, Inkles and Tassels want light. The Darners, Fleeces, Gussets, Inkles and Muslins want quiet. The Bobbins, Gussets, Hoopers, Tassels and Welts want a short climb.
@@ -31,5 +32,7 @@
 - Squares that meet only at a corner pass no light or noise.
 - The game ends as soon as the eleventh family is housed or sent away. Spare stairs score nothing.
 - Undo goes back as far as the first family, even from the final score.
-- The next game has the next number. Nothing is saved, and q doesn't ask first.
-- While the terminal is too small, the game waits.
+- The next game has the next number, and n starts it without asking. Nothing is saved.
+- q asks first if the game isn't over and has a move to undo, even on the help page. Otherwise it quits at once. The question takes the place of the keys on the bottom line, and the rest of the screen stays.
+- At the question, y ends the program with status 0, and Ctrl-C or a signal ends it as at any other time. Any other key only takes the question away, even a capital Y or Ctrl-Z. Pasted text is no answer.
+- While the terminal is too small, the game waits, and so does a question that was showing. q then quits at once.
