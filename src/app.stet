@@ -18,6 +18,8 @@ pub type App {
   pub readonly is_admiring: Bool = false,
   // Whether the player has just looked for a place for this shape, and there was none.
   pub readonly fits_nowhere: Bool = false,
+  // Whether the player has asked to quit, and has yet to say if they meant it.
+  pub readonly is_asking_to_leave: Bool = false,
   // The top left corner of what's being held.
   column: Int = 0,
   row: Int = boot.rows - 1,
@@ -165,6 +167,10 @@ pub fn App.undo(edit self) {
 
 pub fn App.toggle_help(edit self) { @is_reading_help = not @is_reading_help }
 pub fn App.toggle_admiring(edit self) { @is_admiring = not @is_admiring }
+
+pub fn App.has_game_to_lose(self) -> Bool { not @game.is_over() and not @past.is_empty() }
+pub fn App.ask_to_leave(edit self) { @is_asking_to_leave = true }
+pub fn App.stay(edit self) { @is_asking_to_leave = false }
 
 pub fn App.next_game(self) -> App { App.new(@game.seed +% 1) }
 

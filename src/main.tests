@@ -25,6 +25,25 @@ test "Ctrl-C isn't a success" {
   expect main() == 130
 }
 
+test "at the question, y is a success and Ctrl-C isn't, and both put the terminal back" {
+  run_as_written()
+  (answer, status) = each(("y", 0), ("\x03", 130))
+  Env.arguments = ["1"]
+  Stdin.after(1s, "\r q")
+  Stdin.after(2s, answer)
+  expect main() == status and Terminal.mode is :normal
+  expect Stdout.out.contains("Leave this game?")
+}
+
+test "SIGTERM doesn't wait for an answer to the question" {
+  run_as_written()
+  Stdin.after(1s, "\rxq")
+  Signals.after(2s, :term)
+  _ = main()
+  expect Terminal.mode is :normal and Signals.exit_signal == :term
+  expect Stdout.out.contains("Leave this game?")
+}
+
 test "the terminal is put back after SIGTERM" {
   run_as_written()  // If the signal were lost, the program would rightly keep running.
   Signals.after(1s, :term)

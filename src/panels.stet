@@ -122,3 +122,13 @@ pub fn draw_keys(edit frame: Frame, entries: [Str]) {
     frame.append("{entry.trim_prefix(key)}  ", faint)
   }
 }
+
+// This takes the place of the keys.
+pub fn draw_leave_question(edit frame: Frame) {
+  frame.put(0, keys_row, " ".repeat(frame.columns), plain)
+  frame.put(1, keys_row, "Leave this game? It isn't saved.  ", bad)
+  frame.append("y", bold)
+  frame.append(" leave  ", faint)
+  frame.append("any other key", bold)
+  frame.append(" stay", faint)
+}

@@ -24,6 +24,7 @@ pub fn show(edit app: App) {
       ui.text(
         "This boot is a size {page_columns} by {page_rows}. Enlarge the terminal, or press q to quit."
       )
+      if ui.is_pressed(:char('q')) { ui.quit() }
     } else {
       ui.canvas(
         (edit frame) => frame.put_frame(
@@ -35,11 +36,14 @@ pub fn show(edit app: App) {
       handle_keys(edit app)
     }
   })
-
-  if ui.is_pressed(:char('q')) { ui.quit() }
 }
 
 fn handle_keys(edit app: App) {
+  if app.is_asking_to_leave { return handle_answer(edit app) }
+  if ui.is_pressed(:char('q')) {
+    return if app.has_game_to_lose() { app.ask_to_leave() } else { ui.quit() }
+  }
+
   if ui.is_pressed(:char('?')) { return app.toggle_help() }
   if app.is_reading_help {
     if is_either_pressed(:enter, ' ') or ui.is_pressed(:escape) { app.toggle_help() }
@@ -50,6 +54,19 @@ fn handle_keys(edit app: App) {
   if not app.game.is_over() { return handle_building_keys(edit app) }
   if ui.is_pressed(:tab) { app.toggle_admiring() }
   if ui.is_pressed(:char('n')) { app = app.next_game() }
+}
+
+fn handle_answer(edit app: App) {
+  ui.intercept_keys(event => {
+    match event {
+      :key(:char('c'), :ctrl) => return false  // This goes on to interrupt the program.
+      :key(:char('y'), :plain) => ui.quit()
+      :key(_, _) => app.stay()
+      else => return false
+    }
+
+    true
+  })
 }
 
 fn is_either_pressed(key: Key, letter: Char) -> Bool {
@@ -82,6 +99,7 @@ fn page(app: App) -> Frame {
     draw_turn(edit frame, app)
   }
 
+  if app.is_asking_to_leave { panels.draw_leave_question(edit frame) }
   frame
 }
 

@@ -152,6 +152,85 @@ test "a terminal that's too small pauses the game, and can still quit" {
   expect session.has_quit()
 }
 
+const question = " Leave this game? It isn't saved.  y leave  any other key stay"
+
+fn quits_after(keys: Str) -> Bool {
+  var app = App.new(1), session = ui.Session.new((80, 24))
+  session.send_keys(keys)
+  _ = render(edit session, edit app)
+  session.has_quit()
+}
+
+test "q asks on the bottom line after a room, a stair or a sending away, and y leaves" {
+  keys = each(" ", "s ", "x", " ?", "xxxxxxxxxxxu")
+  (before, asking) = (screen_after(keys), screen_after("{keys}q"))
+  expect asking.lines()[..23] == before.lines()[..23] and asking.lines()[23] == question
+  expect not quits_after("{keys}q") and quits_after("{keys}qy")
+}
+
+test "q quits at once if there's no move to undo, or the game is over" {
+  ended = "{over_cuff} {"x".repeat(10)}"
+  expect quits_after(each("", " u", "?", "2rl", "k ") + "q")
+  expect quits_after(ended + each("", "\t", "?", "n") + "q")
+}
+
+test "any other key only takes the question away" {
+  key = each(
+    "x",
+    "q",
+    "u",
+    "\r",
+    "z",
+    "\x1b[C",
+    " ",
+    "\x1b",
+    "?",
+    "Y",
+    "\t",
+    "\x1b[Z",
+    "\x7f",
+    "\x19",
+    "\x1a",
+    "\x0c",
+    "\x1bOP",
+    "é",
+  )
+  expect screen_after(" 2rq{key}") == screen_after(" 2r") and not quits_after(" 2rq{key}")
+}
+
+test "y does nothing when no question shows, or when it's pasted" {
+  keys = each("", " ", " ?", " qq")
+  expect screen_after("{keys}y") == screen_after(keys) and not quits_after("{keys}y")
+  pasted = " q\x1b[200~y\x1b[201~"
+  expect screen_after(pasted) == screen_after(" q") and not quits_after(pasted)
+}
+
+test "the help stays when the question is taken away" {
+  expect screen_after(" ?q\r") == screen_after(" ?")
+  expect screen_after(" ?q\r\r").contains("Score 11")
+}
+
+test "the question waits while the terminal is too small" {
+  var app = App.new(1), session = ui.Session.new((80, 24))
+  session.send_keys(" q")
+  asking = render(edit session, edit app)
+  session.resize((79, 24))
+  session.send_keys(each("", "y", "x"))
+  expect render(edit session, edit app).contains("Enlarge") and not session.has_quit()
+  session.resize((80, 24))
+  expect render(edit session, edit app) == asking
+}
+
+test "q quits at once while the terminal is too small, even with a game to lose" {
+  var app = App.new(1), session = ui.Session.new((80, 24))
+  session.send_keys(each(" ", " q"))
+  _ = render(edit session, edit app)
+  session.resize((80, 23))
+  session.send_keys("q")
+  _ = render(edit session, edit app)
+  expect session.has_quit()
+}
+
 test "a large terminal has the game in the middle" {
   var app = App.new(1), session = ui.Session.new((100, 30))
   expect render(edit session, edit app).lines()[3].starts_with(" ".repeat(11) + "Eleven")
