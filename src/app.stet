@@ -169,8 +169,18 @@ pub fn App.toggle_help(edit self) { @is_reading_help = not @is_reading_help }
 pub fn App.toggle_admiring(edit self) { @is_admiring = not @is_admiring }
 
 pub fn App.has_game_to_lose(self) -> Bool { not @game.is_over() and not @past.is_empty() }
-pub fn App.ask_to_leave(edit self) { @is_asking_to_leave = true }
-pub fn App.stay(edit self) { @is_asking_to_leave = false }
+
+pub fn App.ask_to_leave(edit self) {
+  claim identical(self, App { ..old self, is_asking_to_leave: true })
+
+  @is_asking_to_leave = true
+}
+
+pub fn App.stay(edit self) {
+  claim identical(self, App { ..old self, is_asking_to_leave: false })
+
+  @is_asking_to_leave = false
+}
 
 pub fn App.next_game(self) -> App { App.new(@game.seed +% 1) }
 

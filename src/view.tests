@@ -251,19 +251,42 @@ test "the Muslins' shapes aren't white, since the terminal may be" {
   expect shapes.size == 1 and shapes[0].style.color != :numbered(254)
 }
 
+const key_runs: List<Text> = [
+  "f ", "2f ", "3f ", "s ", " ", "xxx", "r", "u", "n", "\t", "?", "hhhh", "jjj", "kkk", "llll",
+]
+
 test "no run of keys breaks the game, and undo leads all the way back" (
   seed: u32,
   choices: [u8; 12],
 ) {
-  keys = [
-    "f ", "2f ", "3f ", "s ", " ", "xxx", "r", "u", "n", "\t", "?", "hhhh", "jjj", "kkk", "llll",
-  ]
   var app = App.new(seed), session = ui.Session.new((80, 24))
   for choice in choices {
-    session.send_keys(keys[choice % keys.size])
+    session.send_keys(key_runs[choice % key_runs.size])
     expect render(edit session, edit app).contains("Eleven Families")
   }
 
   for _ in 0..11 + 6 { app.undo() }
   expect app.game == Game.new(app.game.seed)
+}
+
+test "after any run of keys, q loses no unfinished game, and staying changes nothing" (
+  seed: u32,
+  choices: [u8; 12],
+  key: Key,
+  mods: tui.Mods,
+) {
+  var app = App.new(seed), session = ui.Session.new((80, 24))
+  for choice in choices { session.send_keys(key_runs[choice % key_runs.size]) }
+  screen = render(edit session, edit app)
+  before = copy app
+  session.send_keys("q")
+  asking = render(edit session, edit app)
+  expect session.has_quit() == (before.game.is_over() or before.game == Game.new(before.game.seed))
+  if session.has_quit() { return }
+  expect asking.lines()[23] == question and page(app).runs()[..23] == page(before).runs()[..23]
+
+  session.send_event(:key(key, mods))
+  after = render(edit session, edit app)
+  expect session.has_quit() == ((key, mods) is (:char('y'), :plain) | (:char('c'), :ctrl))
+  if not session.has_quit() { expect app == before and after == screen }
 }
