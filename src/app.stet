@@ -1,28 +1,17 @@
 // What the player is holding, and what they can do with it. This knows nothing of the screen.
-import ./boot
 import ./game { Game }
+import ./hand { Choice, Hand }
 import ./layout { Layout, Refusal, blames_rightly, has_place_for_stair, is_legal }
 import ./plan { Room }
-import ./shape { Shape }
-
-pub type Choice = Int where 0 <= it < 3
 
 pub type App {
   pub readonly game: Game,
-  // The newcomer's three shapes, as the player has turned them.
-  pub readonly shapes: [Shape; 3],
-  pub readonly choice: Choice = 0,
-  pub readonly is_holding_stair: Bool = false,
+  pub readonly hand: Hand,
   pub readonly is_reading_help: Bool = false,
   // Whether a finished game shows the boot in place of the score.
   pub readonly is_admiring: Bool = false,
-  // Whether the player has just looked for a place for this shape, and there was none.
-  pub readonly fits_nowhere: Bool = false,
   // Whether the player has asked to quit, and has yet to say if they meant it.
   pub readonly is_asking_to_leave: Bool = false,
-  // The top left corner of what's being held.
-  column: Int = 0,
-  row: Int = boot.rows - 1,
   past: List<Game> = [],
 }
   // Nothing but a move or an undo changes the game, or what there is to undo.
@@ -35,76 +24,20 @@ pub type Prospect = allowed(Game) | refused(Refusal)
 
 pub fn App.new(seed: u32) -> App {
   game = Game.new(seed)
-  var app = App { shapes: game.newcomer().shapes, game }
-  app.settle()
-  app
+  App { hand: Hand.new(game.newcomer().shapes), game }
 }
 
-fn App.held_shape(self) -> Shape {
-  if @is_holding_stair { shape.one_square } else { @shapes[@choice] }
-}
+pub fn App.held_squares(self) -> Room { @hand.squares() }
 
-pub fn App.held_squares(self) -> Room { @held_shape().at(@column, @row) }
+pub fn App.move_by(edit self, columns: Int, rows: Int) { @hand.move_by(columns, rows) }
+pub fn App.choose(edit self, choice: Choice) { @hand.choose(choice) }
+pub fn App.turn(edit self) { @hand.turn() }
+pub fn App.toggle_stair(edit self) { @hand.toggle_stair() }
+pub fn App.find_place(edit self) { @hand.find_place(room => is_allowed(@game.layout, room)) }
 
-// Follows every change to what's held, or to the game.
-fn App.settle(edit self) {
-  @fits_nowhere = false
-  held = @held_shape()
-  @column = @column.clamp(0, boot.columns - held.width)
-  @row = @row.clamp(0, boot.rows - held.height)
-}
-
-pub fn App.move_by(edit self, columns: Int, rows: Int) {
-  @column += columns
-  @row += rows
-  @settle()
-}
-
-pub fn App.choose(edit self, choice: Choice) {
-  @choice = choice
-  @is_holding_stair = false
-  @settle()
-}
-
-pub fn App.turn(edit self) {
-  if @is_holding_stair { return }
-  @shapes[@choice] = @shapes[@choice].turned()
-  @settle()
-}
-
-pub fn App.toggle_stair(edit self) {
-  @is_holding_stair = not @is_holding_stair
-  @settle()
-}
-
-// Moves the chosen shape to the next place where it's allowed, in reading order, and turns it each
-// time that it has been all through the boot.
-pub fn App.find_place(edit self) {
-  @choose(@choice)
-  var trial = copy @shapes[@choice], first: Int = boot.square_at(@column, @row) + 1
-  for _ in 0..=4 {
-    if first_place(@game.layout, trial, first) is some((column, row)) {
-      (@column, @row) = (column, row)
-      @shapes[@choice] = trial
-      return
-    }
-
-    trial = trial.turned()
-    first = 0
-  }
-
-  @fits_nowhere = true
-}
-
-fn first_place(layout: Layout, trial: Shape, first: Int) -> (Int, Int)? {
-  for square in first..boot.square_count {
-    (column, row) = (boot.column_of(square), boot.row_of(square))
-    if column + trial.width > boot.columns or row + trial.height > boot.rows { continue }
-    _ = layout.with_room(trial.at(column, row)) catch _ { continue }
-    return (column, row)
-  }
-
-  none
+fn is_allowed(layout: Layout, room: Room) -> Bool {
+  _ = layout.with_room(room) catch _ { return false }
+  true
 }
 
 pub fn App.prospect(self) -> Prospect {
@@ -114,21 +47,21 @@ pub fn App.prospect(self) -> Prospect {
   spec plan = @game.layout.plan
   spec held = @held_squares()
   claim (result is :allowed(_))
-    == if @is_holding_stair {
+    == if @hand.has_stair {
       has_place_for_stair(plan, held[0])
     } else {
       is_legal(plan.with_room(held))
     }
 
   claim match result {
-    :allowed(next) if @is_holding_stair => next.has_added_stair(@game, held[0])
+    :allowed(next) if @hand.has_stair => next.has_added_stair(@game, held[0])
     :allowed(next) => next.has_housed(@game, held)
-    :refused(reason) => @is_holding_stair or blames_rightly(plan, held, reason)
+    :refused(reason) => @hand.has_stair or blames_rightly(plan, held, reason)
   }
 
   var next = copy @game
   squares = @held_squares()
-  if @is_holding_stair {
+  if @hand.has_stair {
     next.build_stair(squares[0]) catch refusal { return :refused(refusal) }
   } else {
     next.move_in(squares) catch refusal { return :refused(refusal) }
@@ -190,12 +123,8 @@ fn App.advance_to(edit self, take next: Game) {
 }
 
 fn App.switch_to(edit self, take game: Game) {
-  if game.turn != @game.turn and not game.is_over() {
-    @shapes = game.newcomer().shapes
-    @choose(0)
-  }
-
+  if game.turn != @game.turn and not game.is_over() { @hand.offer(game.newcomer().shapes) }
   @game = game
   @is_admiring = false
-  @settle()
+  @hand.settle()
 }

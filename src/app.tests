@@ -1,3 +1,7 @@
+import ./shape { Shape }
+
+fn App.shapes(self) -> [Shape; 3] { [@hand.shape(0), @hand.shape(1), @hand.shape(2)] }
+
 test "what's held stays on the grid as it's moved, turned and swapped" {
   var app = App.new(1)
   app.toggle_stair()
@@ -14,7 +18,7 @@ test "a room is built just where it's held, and the next family brings its own s
   held = app.held_squares()
   app.build()
   expect app.game.layout.plan.rooms == [held]
-  expect app.shapes == app.game.arrivals[1].shapes and app.choice == 0
+  expect app.shapes() == app.game.arrivals[1].shapes and app.hand.choice == 0
 }
 
 test "a refused room changes nothing" {
@@ -28,10 +32,10 @@ test "a refused room changes nothing" {
 test "a stair doesn't use up the family's turn" {
   var app = App.new(1)
   app.turn()
-  turned = app.shapes
+  turned = app.shapes()
   app.toggle_stair()
   app.build()
-  expect app.game.turn == 0 and app.game.layout.stairs_left() == 5 and app.shapes == turned
+  expect app.game.turn == 0 and app.game.layout.stairs_left() == 5 and app.shapes() == turned
 }
 
 test "rooms, stairs and sending a family away can all be undone" {
@@ -44,7 +48,7 @@ test "rooms, stairs and sending a family away can all be undone" {
   app.undo()
   expect app.game.turn == 2 and app.game.layout.stairs_left() == 6
   for _ in 0..3 { app.undo() }
-  expect app.game == Game.new(1) and app.shapes == App.new(1).shapes
+  expect app.game == Game.new(1) and app.shapes() == App.new(1).shapes()
 }
 
 test "finding a place visits every allowed one, and no other" {

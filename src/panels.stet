@@ -37,16 +37,16 @@ pub fn draw_newcomer(edit frame: Frame, app: App) {
   frame.put(card_left, 3, family.story(), Style { italic: true })
   if family.is_loud { frame.append(" Loud!", bad) }
 
-  for choice, shape in app.shapes {
+  for choice in 0..3 {
     x = card_left + 3 + 14 * choice
-    is_held = choice == app.choice and not app.is_holding_stair
+    is_held = choice == app.hand.choice and not app.hand.has_stair
     frame.put(
       x,
       5,
       if is_held { "[{choice + 1}]" } else { " {choice + 1}" },
       if is_held { bold } else { faint },
     )
-    for (column, row) in shape.cells {
+    for (column, row) in app.hand.shape(choice).cells {
       frame.put(x + 4 + 2 * column, 5 + row, if is_held { "██" } else { "▒▒" }, plain)
     }
   }
@@ -103,7 +103,7 @@ fn append_measure(edit frame: Frame, household: Household, wish: Wish) {
 }
 
 pub fn draw_prospect(edit frame: Frame, app: App, prospect: Prospect) {
-  if app.fits_nowhere {
+  if app.hand.fits_nowhere {
     return frame.put(1, message_row, wording.fits_nowhere(app.game), bad)
   }
 

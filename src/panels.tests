@@ -119,7 +119,7 @@ test "the card shows the three shapes, and marks the one that's held, the way th
   for scene in scenes.of_game(each(scenes.games)) {
     if not shows_whole_card(scene) { continue }
     for choice in 0..3 {
-      is_held = not scene.app.is_holding_stair and scene.held.size == 3 + choice
+      is_held = not scene.app.hand.has_stair and scene.held.size == 3 + choice
       spots = pictured(scene, choice, if is_held { "██" } else { "▒▒" })
       expect spots.size == 3 + choice and scene.text(5).contains("[{choice + 1}]") == is_held
       if is_held {
@@ -142,7 +142,7 @@ fn true_refusals(scene: Scene) -> List<Text> {
     }
   }
 
-  if scene.app.is_holding_stair {
+  if scene.app.hand.has_stair {
     if built.is_air(scene.held[0]) and model.bare_boot[scene.held[0]] is '|' | '^' {
       reasons.push("There's already a lace to climb there.")
     }

@@ -44,7 +44,7 @@ test "each open square shows what's there, whether it has enough light and wheth
 fn situation(scene: Scene, at: Int) -> Text {
   if scene.held.has(at) {
     verdict = if scene.offered is none { "refused" } else { "allowed" }
-    return "{verdict} {if scene.app.is_holding_stair { "stair" } else { "room" }}"
+    return "{verdict} {if scene.app.hand.has_stair { "stair" } else { "room" }}"
   }
 
   match scene.built.things[at] {

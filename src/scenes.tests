@@ -24,8 +24,8 @@ pub data Scene {
 pub fn Scene.shown(self) -> Model { @offered else @built }
 
 pub fn Scene.shows_boot(self) -> Bool { not @built.is_over() or @app.is_admiring }
-pub fn Scene.offers_room(self) -> Bool { @offered is not none and not @app.is_holding_stair }
-pub fn Scene.offers_stair(self) -> Bool { @offered is not none and @app.is_holding_stair }
+pub fn Scene.offers_room(self) -> Bool { @offered is not none and not @app.hand.has_stair }
+pub fn Scene.offers_stair(self) -> Bool { @offered is not none and @app.hand.has_stair }
 
 // Whether a spot is covered by a refused room or a held stair, which hide what's behind them.
 pub fn Scene.hides(self, at: Int) -> Bool { @held.has(at) and not @offers_room() }
@@ -112,7 +112,7 @@ fn Player.press(edit self, keys: Str) {
   var scene = Scene { cells: cells_of(frame), app: @app, built: @built, held: [], offered: none }
   if not @built.is_over() {
     scene.held = @app.held_squares().map(square => spot(square))
-    scene.offered = if @app.is_holding_stair {
+    scene.offered = if @app.hand.has_stair {
       @built.with_stair(scene.held[0])
     } else {
       @built.with_room(scene.held)
@@ -132,8 +132,8 @@ fn fiddle(edit rng: random.Rng) -> Text {
 }
 
 fn next_keys(edit rng: random.Rng, scene: Scene) -> Text {
-  if scene.app.fits_nowhere {
-    return if scene.app.choice == 0 { "x" } else { "1f" }
+  if scene.app.hand.fits_nowhere {
+    return if scene.app.hand.choice == 0 { "x" } else { "1f" }
   }
 
   match rng.below(60) {

@@ -9,6 +9,9 @@ pub type Shape {
   pub readonly cells: List<(Int, Int)>,
 }
 
+// A number of quarter turns.
+pub type Turns = Int where 0 <= it < 4
+
 pub const one_square: Shape = drawn("#")
 
 pub const small: List<Shape> = ["###", "#./##"].map(rows => drawn(rows))
@@ -39,6 +42,12 @@ pub fn Shape.turned(self) -> Shape {
     height: @width,
     cells: @cells.map(((column, row)) => (@height - 1 - row, column)),
   }
+}
+
+pub fn Shape.turned_by(self, turns: Turns) -> Shape {
+  var shape = copy self
+  for _ in 0..turns { shape = shape.turned() }
+  shape
 }
 
 // The squares that it covers, in reading order, when its top left corner is here.

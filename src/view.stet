@@ -126,7 +126,7 @@ fn draw_turn(edit frame: Frame, app: App) {
     app.game.turn,
   )
   panels.draw_prospect(edit frame, app, prospect)
-  swap_key = if app.is_holding_stair { "s room " } else { "s stair" }
+  swap_key = if app.hand.has_stair { "s room " } else { "s stair" }
   panels.draw_keys(edit frame, [
     "←↓↑→ move",
     "123 shape",
@@ -146,7 +146,7 @@ fn draw_turn(edit frame: Frame, app: App) {
 fn draw_held(edit frame: Frame, app: App, prospect: Prospect) {
   held = app.held_squares()
   match prospect {
-    :allowed(next) if app.is_holding_stair => {
+    :allowed(next) if app.hand.has_stair => {
       draw_game(edit frame, next)
       picture.put_square(edit frame, held[0], ["╠══╣", "╠══╣"], allowed)
       picture.draw_arrow_through(edit frame, next.layout.plan, held, allowed)
