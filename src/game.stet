@@ -3,7 +3,10 @@ import random
 import ./boot { Square }
 import ./comfort { Household }
 import ./family { Family }
-import ./layout { Layout, Refusal, blames_rightly, has_place_for_stair, is_legal }
+import ./layout {
+  Layout, Refusal, blames_first_shut_in, blames_rightly, has_place_for_stair, is_legal,
+  lets_everyone_out,
+}
 import ./plan { Plan, Room }
 import ./shape { Shape }
 
@@ -89,6 +92,15 @@ pub spec fn Game.has_added_stair(self, before: Game, square: Square) -> Bool {
     and identical(self, Game { ..before, layout: @layout })
 }
 
+// Whether this is `before` with just this one stair gone.
+pub spec fn Game.has_taken_down(self, before: Game, square: Square) -> Bool {
+  (had, kept) = (before.layout.plan.stairs, @layout.plan.stairs)
+  kept.size == had.size - 1
+    and (every other: Square { kept.has(other) == (had.has(other) and other != square) })
+    and @layout.plan.rooms == before.layout.plan.rooms
+    and identical(self, Game { ..before, layout: @layout })
+}
+
 // Whether this is `before` with the next family at the door, and nothing else changed.
 pub spec fn Game.has_sent_away(self, before: Game) -> Bool {
   not before.is_over() and identical(self, Game { ..before, turn: before.turn + 1 })
@@ -113,6 +125,18 @@ pub fn Game.build_stair(edit self, square: Square) {
   claim if succeeds { @has_added_stair(old self, square) }
 
   @layout = @layout.with_stair(square)
+}
+
+pub fn Game.take_down(edit self, square: Square) {
+  require @layout.plan.stairs.has(square)
+
+  spec wanted = (old @layout).plan.without_stair(square)
+  claim if fails { identical(self, old self) }
+  claim succeeds == lets_everyone_out(wanted)
+  claim if succeeds { @has_taken_down(old self, square) }
+  claim if fails Refusal(reason) { blames_first_shut_in(wanted, reason) }
+
+  @layout = @layout.without_stair(square)
 }
 
 pub fn Game.send_away(edit self) {

@@ -28,3 +28,14 @@ test "a later room changes an earlier family's climb and noise" {
   expect game.households()[1].home is some(after) and after.climb == 11 and after.noise == 1
   expect game.households()[0].home is none
 }
+
+test "taking a stair down can lengthen a climb, and takes nobody's turn" {
+  var game = Game.new(1)
+  for square in squares([(7, 8), (10, 8)]) { game.build_stair(square) }
+  game.move_in(squares([(8, 6), (8, 7), (9, 7)]))
+  expect game.households()[0].has(:short_climb)
+
+  game.take_down(boot.square_at(10, 8))
+  expect game.households()[0].home?.climb == some(6)
+  expect game.turn == 1 and game.layout.stairs_left() == 5
+}

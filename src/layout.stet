@@ -7,6 +7,7 @@ pub const stair_supply = 6
 pub type Layout { pub readonly plan: Plan, pub readonly ways_out: List<Route> }
   claim fits(@plan)
   claim @plan.stairs.size <= stair_supply
+  claim @plan.stairs.all_distinct(square => square)
   claim @ways_out.size == @plan.rooms.size
   claim every i, room in @plan.rooms { @plan.is_shortest_way_out(room, @ways_out[i]) }
 
@@ -21,9 +22,11 @@ spec fn fits(plan: Plan) -> Bool {
   }
 }
 
-pub spec fn is_legal(plan: Plan) -> Bool {
-  fits(plan) and every room in plan.rooms { not plan.is_shut_in(room) }
+pub spec fn lets_everyone_out(plan: Plan) -> Bool {
+  every room in plan.rooms { not plan.is_shut_in(room) }
 }
+
+pub spec fn is_legal(plan: Plan) -> Bool { fits(plan) and lets_everyone_out(plan) }
 
 // The six is spelled out, so that this doesn't follow a slip in the supply.
 pub spec fn has_place_for_stair(plan: Plan, square: Square) -> Bool {
@@ -54,13 +57,25 @@ pub spec fn blames_rightly(plan: Plan, room: Room, reason: Refusal) -> Bool {
   }
 }
 
+// Whether this reason names the first of the rooms that have no way out.
+pub spec fn blames_first_shut_in(wanted: Plan, reason: Refusal) -> Bool {
+  :shuts_in(index) = reason else return false
+  index < wanted.rooms.size
+    and wanted.is_shut_in(wanted.rooms[index])
+    and every i in 0..index { not wanted.is_shut_in(wanted.rooms[i]) }
+}
+
 pub fn Layout.new() -> Layout {
   claim result.plan == Plan {}
 
   Layout { plan: Plan {}, ways_out: [] }
 }
 
-pub fn Layout.stairs_left(self) -> Size { stair_supply - @plan.stairs.size }
+pub fn Layout.stairs_left(self) -> Size {
+  claim result + @plan.stairs.size == 6
+
+  stair_supply - @plan.stairs.size
+}
 
 // Why nothing can be built on a square, or none if something can.
 pub fn Layout.obstacle(self, square: Square) -> Refusal? {
@@ -112,6 +127,18 @@ pub fn Layout.with_stair(self, square: Square) -> Layout {
 
   prove every i, room in plan.rooms { plan.is_way_out(room, @ways_out[i]) }
   Layout { plan, ways_out: plan.ways_out() }
+}
+
+pub fn Layout.without_stair(self, square: Square) -> Layout {
+  spec wanted = @plan.without_stair(square)
+  claim succeeds == lets_everyone_out(wanted)
+  claim if succeeds { result.plan == wanted }
+  claim if fails Refusal(reason) { blames_first_shut_in(wanted, reason) }
+
+  plan = @plan.without_stair(square)
+  ways_out = plan.ways_out()
+  if ways_out.find_where(route => route.is_empty()) is some(index) { fail Refusal.shuts_in(index) }
+  Layout { plan, ways_out }
 }
 
 // The harm that the rules are there to prevent, stated without them: a family's way out is an

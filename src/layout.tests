@@ -35,3 +35,21 @@ test "there are six stairs" {
   expect one_home().stairs_left() == 5
   expect built(8, "######").with_stair(0) fails :no_stairs_left
 }
+
+test "a stair that nobody needs goes back to the supply" {
+  expect one_home().without_stair(boot.square_at(3, 8)) == built(8, "aaa")
+  expect built(8, "######").without_stair(boot.square_at(2, 8)).with_stair(0).stairs_left() == 0
+}
+
+test "a stair that's needed stays, and the refusal names the first room that needs it" {
+  layout = built(6, """
+    ccc#
+    ...#
+    bbb#aaa#...>
+    """)
+  expect layout.without_stair(boot.square_at(7, 8)) fails :shuts_in(1)
+  expect layout.without_stair(boot.square_at(3, 7)) fails :shuts_in(2)
+
+  // They can stand on top of the stair below.
+  expect layout.without_stair(boot.square_at(3, 6)).ways_out == layout.ways_out
+}

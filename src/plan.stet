@@ -21,6 +21,12 @@ pub fn Plan.with_stair(self, square: Square) -> Plan {
   next
 }
 
+pub fn Plan.without_stair(self, square: Square) -> Plan {
+  var next = copy self
+  next.stairs.retain(stair => stair != square)
+  next
+}
+
 // Whether a square is inside the boot, and isn't part of anyone's home.
 pub fn Plan.is_open(self, square: Square) -> Bool {
   boot.feature(square).is_inside and not @rooms.any(room => room.has(square))
