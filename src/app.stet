@@ -56,7 +56,8 @@ pub fn App.prospect(self) -> Prospect {
   claim match result {
     :allowed(next) if @hand.has_stair => next.has_added_stair(@game, held[0])
     :allowed(next) => next.has_housed(@game, held)
-    :refused(reason) => @hand.has_stair or blames_rightly(plan, held, reason)
+    :refused(reason) =>
+      @hand.has_stair or blames_rightly(plan.with_room(held), plan.rooms.size, reason)
   }
 
   var next = copy @game

@@ -10,6 +10,8 @@ import ./layout {
 import ./plan { Plan, Room }
 import ./shape { Shape }
 
+pub const removal_supply = 3
+
 pub data Arrival { family: Family, shapes: [Shape; 3] }
 
 pub type Game {
@@ -20,9 +22,12 @@ pub type Game {
   pub readonly layout: Layout,
   // Who lives in each of the layout's rooms.
   pub readonly residents: List<Family>,
+  // How many times a home has been moved.
+  pub readonly removals: Size = 0,
 }
   claim @turn <= @arrivals.size
   claim @residents.size == @layout.plan.rooms.size
+  claim @removals <= 3
 
   // Each of the eleven families arrives exactly once.
   claim @arrivals.size == 11 and @arrivals.all_distinct(arrival => arrival.family)
@@ -37,7 +42,10 @@ pub type Game {
   }
 
 pub fn Game.new(seed: u32) -> Game {
-  claim result.seed == seed and result.turn == 0 and result.layout.plan == Plan {}
+  claim result.seed == seed
+    and result.turn == 0
+    and result.removals == 0
+    and result.layout.plan == Plan {}
 
   var rng = random.new(seed)
   families = order_of_arrival(edit rng)
@@ -69,6 +77,12 @@ fn pick(edit rng: random.Rng, shapes: [Shape]) -> Shape { shapes[rng.below(shape
 
 pub fn Game.is_over(self) -> Bool { @turn == @arrivals.size }
 
+pub fn Game.removals_left(self) -> Size {
+  claim result + @removals == 3
+
+  removal_supply - @removals
+}
+
 pub fn Game.newcomer(self) -> Arrival {
   require not @is_over()
 
@@ -82,7 +96,20 @@ pub spec fn Game.has_housed(self, before: Game, room: Room) -> Bool {
     and @residents == before.residents + [before.arrivals[before.turn].family]
     and @turn == before.turn + 1
     and @seed == before.seed
+    and @removals == before.removals
     and identical(@arrivals, before.arrivals)
+}
+
+// Whether this is `before` with one home moved to this room, which uses one removal.
+pub spec fn Game.has_moved_home(self, before: Game, home: Int, room: Room) -> Bool {
+  earlier = before.layout.plan
+  @layout.plan.rooms.size == earlier.rooms.size
+    and (every i, now in @layout.plan.rooms {
+      now == if i == home { room } else { earlier.rooms[i] }
+    })
+    and @layout.plan.stairs == earlier.stairs
+    and @removals == before.removals + 1
+    and identical(self, Game { ..before, layout: @layout, removals: @removals })
 }
 
 // Whether this is `before` with one more stair. A stair takes nobody's turn.
@@ -108,15 +135,30 @@ pub spec fn Game.has_sent_away(self, before: Game) -> Bool {
 
 pub fn Game.move_in(edit self, room: Room) {
   require not @is_over()
+
+  spec wanted = (old @layout).plan.with_room(room)
   claim if fails { identical(self, old self) }
-  claim succeeds == is_legal((old @layout).plan.with_room(room))
+  claim succeeds == is_legal(wanted)
   claim if succeeds { @has_housed(old self, room) }
-  claim if fails Refusal(reason) { blames_rightly(@layout.plan, room, reason) }
+  claim if fails Refusal(reason) { blames_rightly(wanted, @residents.size, reason) }
 
   family = @newcomer().family
   @layout = @layout.with_room(room)
   @residents.push(family)
   @turn += 1
+}
+
+pub fn Game.move_home(edit self, home: Size, room: Room) {
+  require home < @residents.size, @removals_left() > 0
+
+  spec wanted = (old @layout).plan.with_room_moved(home, room)
+  claim if fails { identical(self, old self) }
+  claim succeeds == is_legal(wanted)
+  claim if succeeds { @has_moved_home(old self, home, room) }
+  claim if fails Refusal(reason) { blames_rightly(wanted, home, reason) }
+
+  @layout = @layout.with_room_moved(home, room)
+  @removals += 1
 }
 
 pub fn Game.build_stair(edit self, square: Square) {

@@ -39,3 +39,13 @@ test "taking a stair down can lengthen a climb, and takes nobody's turn" {
   expect game.households()[0].home?.climb == some(6)
   expect game.turn == 1 and game.layout.stairs_left() == 5
 }
+
+test "a removal is counted, and changes the neighbors' comfort too" {
+  var game = Game.new(1)
+  for row in 0..2 { game.move_in(squares([(0, row), (1, row), (2, row)])) }
+  expect game.households()[1].home?.noise == some(2) and game.removals_left() == 3
+
+  game.move_home(0, squares([(0, 8), (1, 8), (2, 8)]))
+  expect game.households()[1].home?.noise == some(0) and game.removals_left() == 2
+  expect game.households()[0].home?.climb == some(9) and game.turn == 2
+}

@@ -43,16 +43,19 @@ pub type Refusal =
   | on_lace
   | no_stairs_left
 
-// Whether this is a true reason to refuse a room, and names a home of which it's true.
-pub spec fn blames_rightly(plan: Plan, room: Room, reason: Refusal) -> Bool {
-  wanted = plan.with_room(room)
+// Whether this is a true reason to refuse the room at `own` in the wanted plan, and names another
+// home of which it's true.
+pub spec fn blames_rightly(wanted: Plan, own: Int, reason: Refusal) -> Bool {
+  room = wanted.rooms.get(own) else return false
   match reason {
     :outside_boot => any square in room { not boot.feature(square).is_inside }
-    :on_room(index) => index < plan.rooms.size
-      and any square in room { plan.rooms[index].has(square) }
-    :on_stair => any square in room { plan.stairs.has(square) }
+    :on_room(index) => index < wanted.rooms.size
+      and index != own
+      and any square in room { wanted.rooms[index].has(square) }
+    :on_stair => any square in room { wanted.stairs.has(square) }
     :no_doorstep | :dead_end => wanted.is_shut_in(room)
-    :shuts_in(index) => index < plan.rooms.size and wanted.is_shut_in(plan.rooms[index])
+    :shuts_in(index) =>
+      index < wanted.rooms.size and index != own and wanted.is_shut_in(wanted.rooms[index])
     :on_lace | :no_stairs_left => false
   }
 }
@@ -78,29 +81,59 @@ pub fn Layout.stairs_left(self) -> Size {
 }
 
 // Why nothing can be built on a square, or none if something can.
-pub fn Layout.obstacle(self, square: Square) -> Refusal? {
-  claim (result is none) == (@plan.is_open(square) and not @plan.stairs.has(square))
+fn obstacle(plan: Plan, square: Square) -> Refusal? {
+  claim (result is none) == (plan.is_open(square) and not plan.stairs.has(square))
 
   if not boot.feature(square).is_inside { return :outside_boot }
-  if @plan.rooms.find_where(room => room.has(square)) is some(index) { return :on_room(index) }
-  if @plan.stairs.has(square) { :on_stair } else { none }
+  if plan.rooms.find_where(room => room.has(square)) is some(index) { return :on_room(index) }
+  if plan.stairs.has(square) { :on_stair } else { none }
 }
 
 pub fn Layout.with_room(self, room: Room) -> Layout {
   spec wanted = @plan.with_room(room)
   claim succeeds == is_legal(wanted)
   claim if succeeds { result.plan == wanted }
-  claim if fails Refusal(reason) { blames_rightly(@plan, room, reason) }
+  claim if fails Refusal(reason) { blames_rightly(wanted, @plan.rooms.size, reason) }
 
   plan = @plan.with_room(room)
   for square in room {
-    if @obstacle(square) is some(refusal) { fail refusal }
+    if obstacle(@plan, square) is some(refusal) { fail refusal }
   }
 
+  with_ways_out(plan, @plan.rooms.size)
+}
+
+pub fn Layout.with_room_moved(self, index: Size, room: Room) -> Layout {
+  require index < @plan.rooms.size
+
+  spec wanted = @plan.with_room_moved(index, room)
+  claim succeeds == is_legal(wanted)
+  claim if succeeds { result.plan == wanted }
+  claim if fails Refusal(reason) { blames_rightly(wanted, index, reason) }
+
+  vacated = @plan.with_room_moved(index, [])
+  for square in room {
+    if obstacle(vacated, square) is some(refusal) { fail refusal }
+  }
+
+  with_ways_out(@plan.with_room_moved(index, room), index)
+}
+
+// Refuses the new room at `own` if it leaves a neighbor with no way out, or else its own family.
+fn with_ways_out(take plan: Plan, own: Size) -> Layout {
+  proved require own < plan.rooms.size and fits(plan)
+  proved require plan.stairs.size <= stair_supply and plan.stairs.all_distinct(square => square)
+  claim succeeds == lets_everyone_out(plan)
+  claim if succeeds { result.plan == plan }
+  claim if fails Refusal(reason) { blames_rightly(plan, own, reason) }
+
   ways_out = plan.ways_out()
-  if ways_out.find_where(route => route.is_empty()) is some(index) {
-    if index < @plan.rooms.size { fail Refusal.shuts_in(index) }
-    fail if plan.has_doorstep(room) { Refusal.dead_end } else { Refusal.no_doorstep }
+  for index, route in ways_out {
+    if index != own and route.is_empty() { fail Refusal.shuts_in(index) }
+  }
+
+  if ways_out[own].is_empty() {
+    fail if plan.has_doorstep(plan.rooms[own]) { Refusal.dead_end } else { Refusal.no_doorstep }
   }
 
   Layout { plan, ways_out }
@@ -113,7 +146,7 @@ pub fn Layout.with_stair(self, square: Square) -> Layout {
   }
 
   if @stairs_left() == 0 { fail Refusal.no_stairs_left }
-  if @obstacle(square) is some(refusal) { fail refusal }
+  if obstacle(@plan, square) is some(refusal) { fail refusal }
   if boot.feature(square).is_ladder { fail Refusal.on_lace }
 
   plan = @plan.with_stair(square)

@@ -53,3 +53,29 @@ test "a stair that's needed stays, and the refusal names the first room that nee
   // They can stand on top of the stair below.
   expect layout.without_stair(boot.square_at(3, 6)).ways_out == layout.ways_out
 }
+
+test "a moved room may overlap its old place, and nothing else" {
+  layout = built(8, "aaa#bbb#...>")
+  corner = squares([(1, 8), (2, 7), (2, 8)])
+  expect layout.with_room_moved(0, corner).plan.rooms == [corner, layout.plan.rooms[1]]
+  expect layout.with_room_moved(1, corner) fails :on_room(0)
+  expect layout.with_room_moved(0, layout.plan.rooms[1]) fails :on_room(1)
+  expect layout.with_room_moved(0, squares([(1, 8), (2, 8), (3, 8)])) fails :on_stair
+  expect layout.with_room_moved(0, squares([(4, 0), (5, 0), (6, 0)])) fails :outside_boot
+}
+
+test "a room can't move if a neighbor needs its roof, and that comes before its own way out" {
+  layout = built(7, """
+    .bbb...|
+    ....aaa#...>
+    """)
+  row = each(0, 5)
+  expect layout.with_room_moved(0, squares([(0, row), (1, row), (2, row)])) fails :shuts_in(1)
+}
+
+test "a moved room needs a way out, and its own old roof isn't one" {
+  layout = built(8, "....aaa#...>")
+  beside_roof = squares([(1, 7), (2, 7), (3, 7)])
+  expect layout.with_room(beside_roof).ways_out.size == 2
+  expect layout.with_room_moved(0, beside_roof) fails :no_doorstep
+}

@@ -15,6 +15,14 @@ pub fn Plan.with_room(self, room: Room) -> Plan {
   next
 }
 
+pub fn Plan.with_room_moved(self, index: Size, room: Room) -> Plan {
+  require index < @rooms.size
+
+  var next = copy self
+  next.rooms[index] = room
+  next
+}
+
 pub fn Plan.with_stair(self, square: Square) -> Plan {
   var next = copy self
   next.stairs.push(square)
