@@ -1,25 +1,35 @@
 // What the player is holding, and what they can do with it. This knows nothing of the screen.
+import ./boot { Square }
 import ./game { Game }
 import ./hand { Choice, Hand }
 import ./layout { Layout, Refusal, blames_rightly, has_place_for_stair, is_legal }
 import ./plan { Room }
 
+// Something that's already built, which the player may change.
+pub type Pick = stair(Square)
+
 pub type App {
   pub readonly game: Game,
   pub readonly hand: Hand,
+  pub readonly picked: Pick? = none,
   pub readonly is_reading_help: Bool = false,
   // Whether a finished game shows the boot in place of the score.
   pub readonly is_admiring: Bool = false,
   // Whether the player has asked to quit, and has yet to say if they meant it.
   pub readonly is_asking_to_leave: Bool = false,
+  // What the player was holding for the newcomers, while something is picked.
+  set_aside: Hand? = none,
   past: List<Game> = [],
 }
+  claim (@picked is none) == (@set_aside is none)
+  claim if @picked is some(pick) { can_pick(@game, pick) }
+
   // Nothing but a move or an undo changes the game, or what there is to undo.
   claim every method except [build, send_away, undo, advance_to, switch_to] {
     identical(@game, old @game) and identical(@past, old @past)
   }
 
-// What would come of building what's being held.
+// What would come of building what's being held, or of changing what's picked.
 pub type Prospect = allowed(Game) | refused(Refusal)
 
 pub fn App.new(seed: u32) -> App {
@@ -40,7 +50,60 @@ fn is_allowed(layout: Layout, room: Room) -> Bool {
   true
 }
 
+spec fn can_pick(game: Game, pick: Pick) -> Bool {
+  not game.is_over() and match pick {
+    :stair(square) => game.layout.plan.stairs.has(square)
+  }
+}
+
+// All that can be picked, in the order that m goes through it.
+pub fn picks(game: Game) -> List<Pick> {
+  claim every pick in result { can_pick(game, pick) }
+
+  if game.is_over() { return [] }
+  game.layout.plan.stairs.sorted().map(square => Pick.stair(square))
+}
+
+pub fn App.pick_next(edit self) { @pick(following(picks(@game), @picked)) }
+pub fn App.pick_previous(edit self) { @pick(following(picks(@game).reversed(), @picked)) }
+
+// None stands for the newcomers, who come before the first pick and after the last.
+fn following(order: [Pick], current: Pick?) -> Pick? {
+  pick = current else return order.first()
+  at = order.find(pick) else panic("what's picked can be picked")
+  order.get(at + 1)
+}
+
+fn App.pick(edit self, wanted: Pick?) {
+  proved require if wanted is some(pick) { can_pick(@game, pick) }
+
+  @drop_pick()
+  if wanted is none { return }
+  @picked = wanted
+  @set_aside = @hand
+  @hand.settle()
+}
+
+// Goes back to the newcomers.
+pub fn App.drop_pick(edit self) {
+  if @set_aside.take() is some(earlier) { @hand = earlier }
+  @picked = none
+}
+
 pub fn App.prospect(self) -> Prospect {
+  require not @game.is_over()
+
+  match @picked {
+    none => @newcomers_prospect()
+    some(:stair(square)) => {
+      var next = copy @game
+      next.take_down(square) catch refusal { return :refused(refusal) }
+      :allowed(next)
+    }
+  }
+}
+
+fn App.newcomers_prospect(self) -> Prospect {
   require not @game.is_over()
 
   // What's offered is just what's held, and it's only refused if the rules forbid it.
@@ -124,6 +187,7 @@ fn App.advance_to(edit self, take next: Game) {
 }
 
 fn App.switch_to(edit self, take game: Game) {
+  @drop_pick()
   if game.turn != @game.turn and not game.is_over() { @hand.offer(game.newcomer().shapes) }
   @game = game
   @is_admiring = false

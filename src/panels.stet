@@ -39,7 +39,8 @@ pub fn draw_newcomer(edit frame: Frame, app: App) {
 
   for choice in 0..3 {
     x = card_left + 3 + 14 * choice
-    is_held = choice == app.hand.choice and not app.hand.has_stair
+    is_held =
+      choice == app.hand.choice and not app.hand.has_stair and app.picked is not some(:stair(_))
     frame.put(
       x,
       5,

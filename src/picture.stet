@@ -41,6 +41,12 @@ table stair_art(behind: Feature) -> [Str; 2] {
   else      => ["╟──╢", "╟──╢"]
 }
 
+pub table picked_stair_art(behind: Feature) -> [Str; 2] {
+  :eyelet   => ["╠()╣", "╠══╣"]
+  :toe_hole => ["╠══╣", "╠══→"]
+  else      => ["╠══╣", "╠══╣"]
+}
+
 pub fn put_square(edit frame: Frame, square: Square, art: [Str], style: Style) {
   (x, y) = corner(square)
   for row, line in art { frame.put(x, y + row, line, style) }

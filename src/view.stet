@@ -2,6 +2,7 @@
 import extra/term_ui as ui
 import extra/tui { Frame, Key, Style }
 import ./app { App, Prospect }
+import ./boot { Square }
 import ./family { Family }
 import ./game { Game }
 import ./help
@@ -50,6 +51,9 @@ fn handle_keys(edit app: App) {
     return
   }
 
+  if ui.is_pressed(:char('m')) { return app.pick_next() }
+  if ui.is_pressed(:char('M')) { return app.pick_previous() }
+  if app.picked is not none { return handle_picked_keys(edit app) }
   if ui.is_pressed(:char('u')) { return app.undo() }
   if not app.game.is_over() { return handle_building_keys(edit app) }
   if ui.is_pressed(:tab) { app.toggle_admiring() }
@@ -71,6 +75,11 @@ fn handle_answer(edit app: App) {
 
 fn is_either_pressed(key: Key, letter: Char) -> Bool {
   ui.is_pressed(key) or ui.is_pressed(:char(letter))
+}
+
+fn handle_picked_keys(edit app: App) {
+  if is_either_pressed(:enter, ' ') { app.build() }
+  if is_either_pressed(:escape, 'u') { app.drop_pick() }
 }
 
 fn handle_building_keys(edit app: App) {
@@ -126,20 +135,42 @@ fn draw_turn(edit frame: Frame, app: App) {
     app.game.turn,
   )
   panels.draw_prospect(edit frame, app, prospect)
-  swap_key = if app.hand.has_stair { "s room " } else { "s stair" }
-  panels.draw_keys(edit frame, [
-    "←↓↑→ move",
-    "123 shape",
-    "r turn",
-    "f find",
-    swap_key,
-    "Enter build",
-    "u undo",
-    "? help",
-  ])
+  panels.draw_keys(edit frame, turn_keys(app, prospect))
 
   // This comes last, since what's held can be moved over the newcomers' card.
-  draw_held(edit frame, app, prospect)
+  if app.picked is some(:stair(square)) {
+    draw_picked_stair(edit frame, app.game, square, prospect)
+  } else {
+    draw_held(edit frame, app, prospect)
+  }
+}
+
+fn turn_keys(app: App, prospect: Prospect) -> List<Str> {
+  if app.picked is none {
+    swap_key = if app.hand.has_stair { "s room " } else { "s stair" }
+    return [
+      "←↓↑→",
+      "123",
+      "r turn",
+      "f find",
+      swap_key,
+      "Enter build",
+      "m pick",
+      "x away",
+      "u undo",
+      "? help",
+    ]
+  }
+
+  var keys: List<Str> = ["m next", "M previous", "Esc back", "? help"]
+  if prospect is :allowed(_) { keys.push("Enter take down") }
+  keys
+}
+
+fn draw_picked_stair(edit frame: Frame, game: Game, square: Square, prospect: Prospect) {
+  draw_game(edit frame, if prospect is :allowed(next) { next } else { game })
+  style = if prospect is :allowed(_) { allowed } else { refused }
+  picture.put_square(edit frame, square, picture.picked_stair_art(boot.feature(square)), style)
 }
 
 // Shows the boot as it would be after building what's held, if that's allowed.

@@ -4,7 +4,7 @@ fn render(edit session: ui.Session, edit app: App) -> Text {
 
 fn screen_after(keys: Str) -> Text {
   var app = App.new(1), session = ui.Session.new((80, 24))
-  session.send_keys(keys)
+  session.send_keys(keys, uses_alt: false)
   render(edit session, edit app)
 }
 
@@ -249,6 +249,59 @@ test "the Muslins' shapes aren't white, since the terminal may be" {
   while app.game.newcomer().family != :muslin { app.send_away() }
   shapes = page(app).runs()[5].filter(run => run.text.contains("██"))
   expect shapes.size == 1 and shapes[0].style.color != :numbered(254)
+}
+
+fn message_after(keys: Str) -> Text { screen_after(keys).lines()[22].trim() }
+fn key_line_after(keys: Str) -> Text { screen_after(keys).lines()[23].trim() }
+
+// Those of the texts that aren't on the screen after these keys.
+fn missing_after(keys: Str, texts: [Str]) -> List<Text> {
+  screen = screen_after(keys)
+  texts.filter(text => not screen.contains(text)).map(text => "{text}")
+}
+
+test "taking a stair down gives the Muslins their quiet, and u puts it back" {
+  housed = "xxxx sllj hk "
+  expect missing_after(housed, ["Score 11", "Stairs 4"]) == []
+  expect message_after("{housed}M") == "Take this stair down: +5. The Muslins would get quiet."
+  expect missing_after("{housed}M", ["Score 11", "Stairs 4", "    1✓"]) == []
+  expect screen_after("{housed}M").lines()[19].contains("╠══╣")
+  expect missing_after("{housed}M ", ["Score 16", "Stairs 5", "> Aglet"]) == []
+  expect screen_after("{housed}M u") == screen_after(housed)
+}
+
+test "a stair that's taken down can be built again" {
+  used_up = "s l l l l l "
+  expect screen_after(used_up).contains("Stairs 0")
+  expect missing_after("{used_up}m ", ["Stairs 1", "▒▒    ╟──╢╟──╢╟──╢╟──╢"]) == []
+  expect screen_after("{used_up}m l ").contains("Stairs 0")
+  expect screen_after("{used_up}m l m" + each("?\r", "qz", "?\x1b", "q\x1b", "?mMu?"))
+    == screen_after("{used_up}m l m")
+}
+
+test "no key moves a picked stair, or builds or sends away behind it" {
+  keys = each("h", "j", "k", "l", "\x1b[A", "1", "2", "3", "r", "f", "s", "x")
+  expect screen_after("sl sm{keys}") == screen_after("sl sm")
+  expect screen_after("sl sm{keys}" + each("\x1b", "u", "m", "M")) == screen_after("sl s")
+}
+
+test "an eyelet and the hole in the toe show through a picked stair" {
+  expect screen_after("slllllkkkkkk m").contains("╠()╣")
+  expect screen_after("sjlllllllllll m").contains("╠══→")
+}
+
+test "m and M do nothing with nothing to pick, or once the game is over" {
+  keys = each("", "x", "s {"x".repeat(11)}", "s {"x".repeat(11)}\t")
+  key = each("m", "M")
+  expect screen_after(keys + key) == screen_after(keys)
+  expect screen_after("{keys}{key}u") == screen_after("{keys}u")
+}
+
+test "the key line has only the keys that work" {
+  expect key_line_after("")
+    == "←↓↑→  123  r turn  f find  s stair  Enter build  m pick  x away  u undo  ? help"
+  expect key_line_after("s m") == "m next  M previous  Esc back  ? help  Enter take down"
+  expect key_line_after("{over_cuff} M") == "m next  M previous  Esc back  ? help"
 }
 
 const key_runs: List<Text> = [

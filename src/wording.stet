@@ -3,6 +3,9 @@ import ./family { Wish }
 import ./game { Game }
 import ./layout { Refusal }
 
+// A line starts in the second of the screen's 80 columns.
+const longest_line = 79
+
 pub fn fits_nowhere(game: Game) -> Text {
   stair = if game.layout.stairs_left() > 0 { " add a stair," } else { "" }
   "This shape fits nowhere. Try another,{stair} or send them away with x."
@@ -44,9 +47,16 @@ pub fn side_effects(before: Game, after: Game) -> List<Text> {
 
 pub fn forecast(before: Game, after: Game) -> Text {
   change = after.score() - before.score()
-  headline = if after.turn == before.turn { "A stair fits here" } else { "It fits" }
+  headline = match after.layout.plan.stairs.size - before.layout.plan.stairs.size {
+    1 => "A stair fits here"
+    -1 => "Take this stair down"
+    else => "It fits"
+  }
+
   points = if change == 0 { "" } else { ": {if change > 0 { "+" } else { "" }}{change}" }
   effects = side_effects(before, after)
-  more = if effects.size > 1 { " (And {effects.size - 1} more.)" } else { "" }
-  "{headline}{points}. {effects.first() else ""}{more}"
+  start = "{headline}{points}. {effects.first() else ""}"
+  if effects.size <= 1 { return start }
+  line = "{start} (And {effects.size - 1} more.)"
+  if line.size <= longest_line { line } else { "{start} ({effects.size - 1} more.)" }
 }
