@@ -1,12 +1,13 @@
 // What the player is holding, and what they can do with it. This knows nothing of the screen.
 import ./boot { Square }
+import ./family { Family }
 import ./game { Game }
 import ./hand { Choice, Hand }
 import ./layout { Layout, Refusal, blames_rightly, has_place_for_stair, is_legal }
 import ./plan { Room }
 
-// Something that's already built, which the player may change.
-pub type Pick = stair(Square)
+// Something that's already built, which the player may change. A home is its room's index.
+pub type Pick = home(Size) | stair(Square)
 
 pub type App {
   pub readonly game: Game,
@@ -30,7 +31,7 @@ pub type App {
   }
 
 // What would come of building what's being held, or of changing what's picked.
-pub type Prospect = allowed(Game) | refused(Refusal)
+pub type Prospect = allowed(Game) | refused(Refusal) | already_home
 
 pub fn App.new(seed: u32) -> App {
   game = Game.new(seed)
@@ -39,19 +40,37 @@ pub fn App.new(seed: u32) -> App {
 
 pub fn App.held_squares(self) -> Room { @hand.squares() }
 
+// The turn of the family on the card, which is the picked home's or else the newcomers'.
+pub fn App.featured_turn(self) -> Size {
+  if @picked is some(:home(home)) { @game.turn_of(home) } else { @game.turn }
+}
+
+pub fn App.featured_family(self) -> Family { @game.arrivals[@featured_turn()].family }
+
 pub fn App.move_by(edit self, columns: Int, rows: Int) { @hand.move_by(columns, rows) }
 pub fn App.choose(edit self, choice: Choice) { @hand.choose(choice) }
 pub fn App.turn(edit self) { @hand.turn() }
 pub fn App.toggle_stair(edit self) { @hand.toggle_stair() }
-pub fn App.find_place(edit self) { @hand.find_place(room => is_allowed(@game.layout, room)) }
 
-fn is_allowed(layout: Layout, room: Room) -> Bool {
-  _ = layout.with_room(room) catch _ { return false }
+pub fn App.find_place(edit self) {
+  @hand.find_place(room => is_allowed(@game.layout, @picked, room))
+}
+
+fn is_allowed(layout: Layout, picked: Pick?, room: Room) -> Bool {
+  _ = (if picked is some(:home(home)) {
+    layout.with_room_moved(home, room)
+  } else {
+    layout.with_room(room)
+  }) catch _ {
+    return false
+  }
+
   true
 }
 
 spec fn can_pick(game: Game, pick: Pick) -> Bool {
   not game.is_over() and match pick {
+    :home(home) => home < game.residents.size and game.removals < 3
     :stair(square) => game.layout.plan.stairs.has(square)
   }
 }
@@ -61,7 +80,9 @@ pub fn picks(game: Game) -> List<Pick> {
   claim every pick in result { can_pick(game, pick) }
 
   if game.is_over() { return [] }
-  game.layout.plan.stairs.sorted().map(square => Pick.stair(square))
+  movable = if game.removals_left() > 0 { game.residents.size } else { 0 }
+  List.filled_by(movable, home => Pick.home(home))
+    + game.layout.plan.stairs.sorted().map(square => Pick.stair(square))
 }
 
 pub fn App.pick_next(edit self) { @pick(following(picks(@game), @picked)) }
@@ -81,6 +102,10 @@ fn App.pick(edit self, wanted: Pick?) {
   if wanted is none { return }
   @picked = wanted
   @set_aside = @hand
+  if wanted is some(:home(home)) {
+    @hand = Hand.over(@game.arrivals[@game.turn_of(home)].shapes, @game.layout.plan.rooms[home])
+  }
+
   @hand.settle()
 }
 
@@ -95,12 +120,20 @@ pub fn App.prospect(self) -> Prospect {
 
   match @picked {
     none => @newcomers_prospect()
-    some(:stair(square)) => {
-      var next = copy @game
-      next.take_down(square) catch refusal { return :refused(refusal) }
-      :allowed(next)
-    }
+    some(:home(home)) => removal_prospect(@game, home, @held_squares())
+    some(:stair(square)) => taking_down_prospect(@game, square)
   }
+}
+
+fn removal_prospect(take game: Game, home: Size, room: Room) -> Prospect {
+  if room == game.layout.plan.rooms[home] { return :already_home }
+  game.move_home(home, room) catch refusal { return :refused(refusal) }
+  :allowed(game)
+}
+
+fn taking_down_prospect(take game: Game, square: Square) -> Prospect {
+  game.take_down(square) catch refusal { return :refused(refusal) }
+  :allowed(game)
 }
 
 fn App.newcomers_prospect(self) -> Prospect {
@@ -121,6 +154,7 @@ fn App.newcomers_prospect(self) -> Prospect {
     :allowed(next) => next.has_housed(@game, held)
     :refused(reason) =>
       @hand.has_stair or blames_rightly(plan.with_room(held), plan.rooms.size, reason)
+    :already_home => false
   }
 
   var next = copy @game
@@ -139,9 +173,14 @@ pub fn App.build(edit self) {
   claim match (old self).prospect() {
     :allowed(next) => identical(@game, next) and @remembers(old self)
     :refused(_) => identical(self, old self)
+    :already_home => identical(@game, old @game) and identical(@past, old @past)
   }
 
-  if @prospect() is :allowed(next) { @advance_to(next) }
+  match @prospect() {
+    :allowed(next) => @advance_to(next)
+    :refused(_) => {}
+    :already_home => @drop_pick()
+  }
 }
 
 pub fn App.send_away(edit self) {

@@ -89,6 +89,15 @@ pub fn Game.newcomer(self) -> Arrival {
   @arrivals[@turn]
 }
 
+// The turn in which the family that lives in this home arrived.
+pub fn Game.turn_of(self, home: Size) -> Size {
+  require home < @residents.size
+  claim result < @turn and @arrivals[result].family == @residents[home]
+
+  @arrivals.find_where(arrival => arrival.family == @residents[home])
+    else panic("every resident has arrived")
+}
+
 // Whether this is `before` with the newcomers in this room, and nothing else changed.
 pub spec fn Game.has_housed(self, before: Game, room: Room) -> Bool {
   not before.is_over()

@@ -25,6 +25,21 @@ pub fn Hand.new(offered: [Shape; 3]) -> Hand {
   hand
 }
 
+// Holds a room where it stands, turned as it stands.
+pub fn Hand.over(offered: [Shape; 3], room: Room) -> Hand {
+  for choice in 0..3 {
+    for turns in 0..4 {
+      trial = offered[choice].turned_by(turns)
+      (column, row) = first_place(trial, 0, squares => squares == room) else continue
+      var hand = Hand { offered, choice, column, row }
+      hand.turns[choice] = turns
+      return hand
+    }
+  }
+
+  panic("a home has one of its family's shapes")
+}
+
 // Holds the first of another family's shapes, in the same place.
 pub fn Hand.offer(edit self, offered: [Shape; 3]) {
   self = Hand { offered, column: @column, row: @row }

@@ -28,8 +28,12 @@ pub fn draw_title(edit frame: Frame, game: Game) {
   frame.put(64, 0, "Game {game.seed}".pad_start(15), faint)
 }
 
-pub fn draw_newcomer(edit frame: Frame, app: App) {
-  family = app.game.newcomer().family
+pub fn draw_removals(edit frame: Frame, game: Game) {
+  frame.put(card_left, 1, "Removals {game.removals_left()}", plain)
+}
+
+pub fn draw_card(edit frame: Frame, app: App) {
+  family = app.featured_family()
   style = room_picture.family_style(family)
   frame.put(card_left, 2, " The {family.plural()} ", Style { ..style, bold: true })
   frame.append(" want ", plain)
@@ -111,6 +115,7 @@ pub fn draw_prospect(edit frame: Frame, app: App, prospect: Prospect) {
   match prospect {
     :allowed(next) => frame.put(1, message_row, wording.forecast(app.game, next), bold)
     :refused(reason) => frame.put(1, message_row, wording.refusal(app.game, reason), bad)
+    :already_home => frame.put(1, message_row, wording.already_home(app.featured_family()), bold)
   }
 }
 

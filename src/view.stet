@@ -78,11 +78,19 @@ fn is_either_pressed(key: Key, letter: Char) -> Bool {
 }
 
 fn handle_picked_keys(edit app: App) {
+  if app.picked is some(:home(_)) { handle_placing_keys(edit app) }
   if is_either_pressed(:enter, ' ') { app.build() }
   if is_either_pressed(:escape, 'u') { app.drop_pick() }
 }
 
 fn handle_building_keys(edit app: App) {
+  handle_placing_keys(edit app)
+  if ui.is_pressed(:char('s')) { app.toggle_stair() }
+  if is_either_pressed(:enter, ' ') { app.build() }
+  if ui.is_pressed(:char('x')) { app.send_away() }
+}
+
+fn handle_placing_keys(edit app: App) {
   if is_either_pressed(:left, 'h') { app.move_by(-1, 0) }
   if is_either_pressed(:down, 'j') { app.move_by(0, 1) }
   if is_either_pressed(:up, 'k') { app.move_by(0, -1) }
@@ -92,9 +100,6 @@ fn handle_building_keys(edit app: App) {
   if ui.is_pressed(:char('3')) { app.choose(2) }
   if ui.is_pressed(:char('r')) { app.turn() }
   if ui.is_pressed(:char('f')) { app.find_place() }
-  if ui.is_pressed(:char('s')) { app.toggle_stair() }
-  if is_either_pressed(:enter, ' ') { app.build() }
-  if ui.is_pressed(:char('x')) { app.send_away() }
 }
 
 fn page(app: App) -> Frame {
@@ -128,11 +133,12 @@ fn draw_ending(edit frame: Frame, app: App) {
 fn draw_turn(edit frame: Frame, app: App) {
   prospect = app.prospect()
   panels.draw_title(edit frame, app.game)
-  panels.draw_newcomer(edit frame, app)
+  panels.draw_removals(edit frame, app.game)
+  panels.draw_card(edit frame, app)
   panels.draw_roster(
     edit frame,
     if prospect is :allowed(next) { next } else { app.game },
-    app.game.turn,
+    app.featured_turn(),
   )
   panels.draw_prospect(edit frame, app, prospect)
   panels.draw_keys(edit frame, turn_keys(app, prospect))
@@ -146,24 +152,22 @@ fn draw_turn(edit frame: Frame, app: App) {
 }
 
 fn turn_keys(app: App, prospect: Prospect) -> List<Str> {
+  var keys = List<Str>()
+  if app.picked is not some(:stair(_)) { keys.extend(["←↓↑→", "123", "r turn", "f find"]) }
   if app.picked is none {
-    swap_key = if app.hand.has_stair { "s room " } else { "s stair" }
-    return [
-      "←↓↑→",
-      "123",
-      "r turn",
-      "f find",
-      swap_key,
-      "Enter build",
-      "m pick",
-      "x away",
-      "u undo",
-      "? help",
-    ]
+    keys.push(if app.hand.has_stair { "s room " } else { "s stair" })
+    return keys + ["Enter build", "m pick", "x away", "u undo", "? help"]
   }
 
-  var keys: List<Str> = ["m next", "M previous", "Esc back", "? help"]
-  if prospect is :allowed(_) { keys.push("Enter take down") }
+  // Enter is last, so that the others stay put as it comes and goes.
+  keys.extend(["m next", "M previous", "Esc back", "? help"])
+  match prospect {
+    :allowed(_) if app.picked is some(:stair(_)) => keys.push("Enter take down")
+    :allowed(_) => keys.push("Enter move")
+    :already_home => keys.push("Enter stay")
+    :refused(_) => {}
+  }
+
   keys
 }
 
@@ -182,7 +186,8 @@ fn draw_held(edit frame: Frame, app: App, prospect: Prospect) {
       picture.put_square(edit frame, held[0], ["╠══╣", "╠══╣"], allowed)
       picture.draw_arrow_through(edit frame, next.layout.plan, held, allowed)
     }
-    :allowed(next) => draw_game(edit frame, next, visitor: app.game.newcomer().family)
+    :allowed(next) => draw_game(edit frame, next, visitor: app.featured_family())
+    :already_home => draw_game(edit frame, app.game, visitor: app.featured_family())
     :refused(_) => {
       draw_game(edit frame, app.game)
       room_picture.draw_walls(edit frame, held, refused)

@@ -260,6 +260,70 @@ fn missing_after(keys: Str, texts: [Str]) -> List<Text> {
   texts.filter(text => not screen.contains(text)).map(text => "{text}")
 }
 
+test "the Hoopers move to the toe, and u brings their old home back" {
+  expect missing_after(" m", ["The Hoopers  want", "> Hooper!", "[1]", "Removals 3"]) == []
+  expect message_after(" m") == "The Hoopers live here now."
+
+  moving = " mllllllll"
+  expect message_after(moving) == "It fits: +10. The Hoopers would get light. (And 1 more.)"
+  expect missing_after(moving, ["> Hooper!    3✓    0     2✓", "Score 11", "Removals 3"]) == []
+  expect screen_after(moving).lines()[19].starts_with("▒▒        ")
+
+  expect missing_after("{moving} ", ["Score 21", "Removals 2", "The Welts  want"]) == []
+  expect screen_after("{moving} ").lines()[18].starts_with("▒▒│><╰─><╮")
+  expect screen_after("{moving} u") == screen_after(" ")
+}
+
+test "a home can overlap its old place and change its shape, which the final sheet counts" {
+  expect message_after(" ml") == "It fits." and message_after(" ml3") == "It fits: +4."
+  ended = " ml3 {"x".repeat(10)}"
+  expect missing_after(ended, ["5 squares", "Final score 15"]) == []
+  expect screen_after("{ended}m") == screen_after(ended)
+}
+
+test "every way back to the newcomers leaves the screen as it was, and nothing more to undo" {
+  back = each("m3rksx\x1b", "m3rksxu", "m3rksxm", "m3rksxM", "m\r", "m ", "mlrrrrh\r")
+  expect screen_after(" 2rll{back}") == screen_after(" 2rll")
+  expect screen_after(" 2rll{back}u").contains("The Hoopers  want")
+}
+
+test "a home can't move while a neighbor needs its roof" {
+  housed = "rlkkkkk hkk "
+  stuck = "{housed}mjjjjj"
+  expect message_after(stuck) == "That would shut the Welts in."
+  expect screen_after(stuck).contains("Score 32")
+    and screen_after("{stuck} ") == screen_after(stuck)
+  expect leg_after(stuck) == leg_after("{housed}jjjjjjjlllllllllll")
+
+  welts = "{stuck}mjjjjjjj"
+  expect message_after(welts).starts_with("It fits: -5.")
+  expect screen_after("{welts} ").contains("Score 27")
+  expect missing_after("{welts} mkk ", ["Score 32", "Removals 1"]) == []
+}
+
+// The picture of the boot's top four rows.
+fn leg_after(keys: Str) -> List<List<Char>> {
+  screen_after(keys).lines()[2..10].map(line => copy line.char_list()[..28])
+}
+
+test "no stair comes down that the Hoopers need" {
+  keys = "{over_cuff} m" + "m".repeat(each(1..=5))
+  expect message_after(keys) == "That would shut the Hoopers in."
+  expect screen_after("{keys} ") == screen_after(keys)
+  expect screen_after("{over_cuff} mm").lines()[10].contains("╠══╣")
+  expect screen_after("{over_cuff} mmmmmmm") == screen_after("{over_cuff} ")
+}
+
+test "after three removals only stairs can be picked, until one is undone" {
+  spent = " ml ml ml "
+  expect missing_after(spent, ["Removals 0", "7✗"]) == []
+  expect screen_after("{spent}m") == screen_after(spent)
+  expect message_after("{spent}s m") == "Take this stair down."
+  undone = "{spent}s m\x1buu"
+  expect missing_after(undone, ["Removals 1", "8✗"]) == []
+  expect message_after("{undone}m") == "The Hoopers live here now."
+}
+
 test "taking a stair down gives the Muslins their quiet, and u puts it back" {
   housed = "xxxx sllj hk "
   expect missing_after(housed, ["Score 11", "Stairs 4"]) == []
@@ -300,6 +364,10 @@ test "m and M do nothing with nothing to pick, or once the game is over" {
 test "the key line has only the keys that work" {
   expect key_line_after("")
     == "←↓↑→  123  r turn  f find  s stair  Enter build  m pick  x away  u undo  ? help"
+  moving = "←↓↑→  123  r turn  f find  m next  M previous  Esc back  ? help"
+  expect key_line_after(" m") == "{moving}  Enter stay"
+  expect key_line_after(" ml") == "{moving}  Enter move"
+  expect key_line_after(" mk") == moving
   expect key_line_after("s m") == "m next  M previous  Esc back  ? help  Enter take down"
   expect key_line_after("{over_cuff} M") == "m next  M previous  Esc back  ? help"
 }

@@ -1,5 +1,5 @@
 // What the game says to the player.
-import ./family { Wish }
+import ./family { Family, Wish }
 import ./game { Game }
 import ./layout { Refusal }
 
@@ -12,6 +12,8 @@ pub fn fits_nowhere(game: Game) -> Text {
 }
 
 pub fn wishes(list: [Wish]) -> Text { list.map(wish => wish.title).join(" and ") }
+
+pub fn already_home(family: Family) -> Text { "The {family.plural()} live here now." }
 
 pub fn refusal(game: Game, reason: Refusal) -> Text {
   match reason {
