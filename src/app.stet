@@ -76,7 +76,7 @@ spec fn can_pick(game: Game, pick: Pick) -> Bool {
 }
 
 // All that can be picked, in the order that m goes through it.
-pub fn picks(game: Game) -> List<Pick> {
+fn picks(game: Game) -> List<Pick> {
   claim every pick in result { can_pick(game, pick) }
 
   if game.is_over() { return [] }
@@ -84,6 +84,8 @@ pub fn picks(game: Game) -> List<Pick> {
   List.filled_by(movable, home => Pick.home(home))
     + game.layout.plan.stairs.sorted().map(square => Pick.stair(square))
 }
+
+pub fn App.has_anything_to_pick(self) -> Bool { not picks(@game).is_empty() }
 
 pub fn App.pick_next(edit self) { @pick(following(picks(@game), @picked)) }
 pub fn App.pick_previous(edit self) { @pick(following(picks(@game).reversed(), @picked)) }

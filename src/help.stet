@@ -3,6 +3,7 @@ import extra/tui { Frame }
 import ./comfort {
   least_light, longest_climb, most_noise, points_per_home, points_per_square, points_per_wish,
 }
+import ./game { removal_supply }
 import ./layout { stair_supply }
 import ./panels { bold, plain }
 
@@ -41,11 +42,21 @@ const sections: List<(Text, Text)> = [
     "{points_per_home} a home, {points_per_square} a square, and {points_per_wish} for each wish that's met at the end.",
   ),
   (
+    "Changes",
+    """
+      m picks each home in turn, then each stair, and M goes the other
+      way. Escape or u goes back. Place a picked home like a new room, and
+      Enter moves it, for one of your {removal_supply} removals. Enter takes a picked
+      stair down, back to your supply, and uses no removal. Neither takes
+      a family's turn or may shut anyone in, and each can be undone.
+      """,
+  ),
+  (
     "Keys",
     """
-      arrows, hjkl  move      r  turn the room     x  send them away
-      1, 2, 3       choose    f  find it a place   u  undo
-      Enter, Space  build     s  stair or room     q  quit
+      arrows, hjkl move    r turn the room    x send them away   u undo
+      1, 2, 3      choose  f find it a place  m pick the next    q quit
+      Enter, Space build   s stair or room    M pick the previous
       """,
   ),
 ]
@@ -60,7 +71,5 @@ pub fn draw(edit frame: Frame) {
       frame.put(11, y, line, plain)
       y += 1
     }
-
-    y += 1
   }
 }

@@ -109,7 +109,7 @@ fn append_measure(edit frame: Frame, household: Household, wish: Wish) {
 
 pub fn draw_prospect(edit frame: Frame, app: App, prospect: Prospect) {
   if app.hand.fits_nowhere {
-    return frame.put(1, message_row, wording.fits_nowhere(app.game), bad)
+    return frame.put(1, message_row, wording.fits_nowhere(app), bad)
   }
 
   match prospect {

@@ -231,9 +231,20 @@ test "the message under the boot is true, and each kind of message turns up" {
   }
 
   kinds = [
-    "the leather", "live there", "in the way", "a lace to climb", "no stairs left",
-    "A side wall needs", "could step out", "would shut", "add a stair", "Try another, or",
-    "would lose", "would get", " more.)", ": -",
+    "the leather",
+    "live there",
+    "in the way",
+    "a lace to climb",
+    "no stairs left",
+    "A side wall needs",
+    "could step out",
+    "would shut",
+    "add a stair",
+    "Try another, m to pick",
+    "would lose",
+    "would get",
+    " more.)",
+    ": -",
   ]
   expect kinds.filter(kind => not messages.any(message => message.contains(kind))) == []
 }

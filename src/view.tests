@@ -120,6 +120,21 @@ test "f doesn't suggest a stair when there are none left" {
   expect not screen.contains("add a stair")
 }
 
+test "fits nowhere suggests m only when there's something to pick" {
+  crowd = "3f ".repeat(10) + "f"
+  expect message_after(crowd)
+    == "This shape fits nowhere. Try another, add a stair, m to pick or x to send away."
+  expect message_after(" ml ml ml {crowd}")
+    == "This shape fits nowhere. Try another, add a stair, or send them away with x."
+}
+
+test "the newcomers' fits nowhere waits while something is picked, and goes with a change" {
+  crowded = "skkkkkkkk " + "3f ".repeat(10) + "f"
+  expect message_after(crowded).contains("fits nowhere")
+  expect not message_after(crowded + each("m", "M", "M ")).contains("fits nowhere")
+  expect screen_after(crowded + each("mu", "Mu", "m ")) == screen_after(crowded)
+}
+
 test "? shows the rules, and no key builds behind them" {
   screen = screen_after("?")
   expect screen.contains("Nobody jumps.") and screen.contains("send them away")
@@ -130,6 +145,7 @@ test "the rules on the screen have the README's numbers" {
   expect screen_after("?").contains(
     each(
       "your 6 stairs",
+      "your 3 removals",
       "an exit has 5",
       "an open one has 4",
       "down to 1",

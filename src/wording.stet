@@ -1,4 +1,5 @@
 // What the game says to the player.
+import ./app { App }
 import ./family { Family, Wish }
 import ./game { Game }
 import ./layout { Refusal }
@@ -6,9 +7,17 @@ import ./layout { Refusal }
 // A line starts in the second of the screen's 80 columns.
 const longest_line = 79
 
-pub fn fits_nowhere(game: Game) -> Text {
-  stair = if game.layout.stairs_left() > 0 { " add a stair," } else { "" }
-  "This shape fits nowhere. Try another,{stair} or send them away with x."
+pub fn fits_nowhere(app: App) -> Text {
+  start = "This shape fits nowhere. Try another,"
+  if app.picked is not none { return "{start} or go back with Escape." }
+  stair = if app.game.layout.stairs_left() > 0 { " add a stair," } else { "" }
+  keys = if app.has_anything_to_pick() {
+    "m to pick or x to send away"
+  } else {
+    "or send them away with x"
+  }
+
+  "{start}{stair} {keys}."
 }
 
 pub fn wishes(list: [Wish]) -> Text { list.map(wish => wish.title).join(" and ") }

@@ -41,6 +41,18 @@ test "the forecast puts a loss before a gain, since it only has space for one" {
     == "A stair fits here. The Gussets would lose their quiet. (And 1 more.)"
 }
 
+test "the longest forecast is shortened to fit the screen" {
+  var game = Game.new(1)
+  for square in squares([(6, 7), (6, 8), (10, 7), (10, 8)]) { game.build_stair(square) }
+  game.move_in(squares([(7, 7), (8, 7), (9, 7)]))
+  game.move_in(squares([(8, 5), (8, 6), (9, 6)]))
+  before = copy game
+  game.take_down(boot.square_at(10, 8))
+  line = forecast(before, game)
+  expect line == "Take this stair down: -10. The Hoopers would lose their short climb. (1 more.)"
+  expect line.size < 80
+}
+
 test "a refusal names the family that it protects" {
   expect refusal(with_muslins(), :shuts_in(0)) == "That would shut the Muslins in."
 }
