@@ -30,7 +30,7 @@ const directions = [-1, 1, -width, width]
 pub const unreachable = 999
 
 pub type Thing = nothing_built | stair | home(Family)
-pub data Model { order: List<Family>, turn: Int, things: List<Thing> }
+pub data Model { order: List<Family>, turn: Int, things: List<Thing>, removals_left: Int = 3 }
 
 pub fn Model.new(order: List<Family>) -> Model {
   Model { order, turn: 0, things: List.filled(bare_boot.size, Thing.nothing_built) }
@@ -134,22 +134,19 @@ pub fn Model.points(self, family: Family) -> Int {
 
 pub fn Model.score(self) -> Int { @order.sum(family => @points(family)) }
 
-// Builds a room for the newcomers without asking whether it's allowed.
-pub fn Model.with_any_room(self, spots: [Int]) -> Model {
-  var next = Model { ..self, turn: @turn + 1 }
-  for at in spots { next.things[at] = :home(@order[@turn]) }
-  next
-}
-
 pub fn Model.is_shut_in(self, family: Family) -> Bool {
   @comfort(family)?.climb == some(unreachable)
 }
 
-// Returns none if the newcomers may not have this room.
-pub fn Model.with_room(self, spots: [Int]) -> Model? {
+// Returns none if the family may not have this room.
+fn Model.with_home(self, family: Family, spots: [Int]) -> Model? {
   if spots.any(at => not @is_air(at) or @things[at] is :stair) { return none }
-  next = @with_any_room(spots)
-  if @order.any(family => next.is_shut_in(family)) { none } else { next }
+  next = @with_any(:home(family), spots)
+  if @order.any(anyone => next.is_shut_in(anyone)) { none } else { next }
+}
+
+pub fn Model.with_room(self, spots: [Int]) -> Model? {
+  @with_home(@order[@turn], spots).map(next => Model { ..next, turn: @turn + 1 })
 }
 
 pub fn Model.with_stair(self, at: Int) -> Model? {
@@ -157,6 +154,41 @@ pub fn Model.with_stair(self, at: Int) -> Model? {
   var next = copy self
   next.things[at] = :stair
   next
+}
+
+pub fn Model.spots_of(self, thing: Thing) -> List<Int> {
+  List.filled_by(@things.size, at => Int(at)).filter(at => @things[at] == thing)
+}
+
+// Puts a thing on these spots without asking whether it's allowed.
+pub fn Model.with_any(self, thing: Thing, spots: [Int]) -> Model {
+  var next = copy self
+  for at in spots { next.things[at] = thing }
+  next
+}
+
+pub fn Model.without_home(self, family: Family) -> Model {
+  @with_any(:nothing_built, @spots_of(:home(family)))
+}
+
+// A home that's put on just the spots that it has isn't moved, and uses no removal.
+pub fn Model.with_home_moved(self, family: Family, spots: [Int]) -> Model? {
+  if spots.sorted() == @spots_of(:home(family)) { return self }
+  moved = try @without_home(family).with_home(family, spots)
+  Model { ..moved, removals_left: @removals_left - 1 }
+}
+
+pub fn Model.without_stair(self, at: Int) -> Model? {
+  next = @with_any(:nothing_built, [at])
+  if @order.any(family => next.is_shut_in(family)) { none } else { next }
+}
+
+pub type Pick = home(Family) | stair(at: Int)
+
+// What m goes through, in order.
+pub fn Model.picks(self) -> List<Pick> {
+  movable = @order.filter(family => @removals_left > 0 and @things.has(:home(family)))
+  movable.map(family => Pick.home(family)) + @spots_of(:stair).map(at => Pick.stair(at))
 }
 
 pub fn Model.without_newcomers(self) -> Model { Model { ..self, turn: @turn + 1 } }

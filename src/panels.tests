@@ -151,7 +151,7 @@ fn true_refusals(scene: Scene) -> List<Text> {
       reasons.push("There are no stairs left. Press s to go back to the room.")
     }
   } else if reasons.is_empty() {
-    tried = built.with_any_room(scene.held)
+    tried = built.with_any(:home(built.order[built.turn]), scene.held)
     for turn, family in built.order {
       if not tried.is_shut_in(family) { continue }
       reasons.push(

@@ -3,7 +3,7 @@ import random
 import ./app { App }
 import ./model { Model, spot }
 
-type Move = room | stair | send_away | undo
+type Move = room | stair | send_away | undo | removal | take_down
 
 // What a game got up to, so that the test can tell whether it tried enough.
 data Record { most_housed: Int = 0, played_on_after: List<Move> = [] }
@@ -14,6 +14,13 @@ table move_for(roll: Int) -> Move {
   1..=3  => :undo
   4..=10 => :stair
   else   => :room
+}
+
+table rearranging_move_for(roll: Int) -> Move {
+  11..=16 => :take_down
+  17..=18 => :undo
+  19..=50 => :removal
+  else    => move_for(roll)
 }
 
 fn hold_anywhere(edit app: App, edit rng: random.Rng) {
@@ -34,6 +41,8 @@ fn play(edit app: App, edit rng: random.Rng, model: Model, move: Move) -> Model?
     return model.without_newcomers()
   }
 
+  if move is :removal | :take_down { return rearrange(edit app, edit rng, model, move) }
+
   // Every other game sticks to small rooms, so that more families fit.
   app.choose(if app.game.seed % 2 == 0 { 0 } else { rng.below(3) })
   if move is :stair { app.toggle_stair() }
@@ -43,14 +52,41 @@ fn play(edit app: App, edit rng: random.Rng, model: Model, move: Move) -> Model?
   if move is :stair { model.with_stair(spots[0]) } else { model.with_room(spots) }
 }
 
-fn play_against_model(seed: u32) -> Record {
+// Picks a home or a stair and tries to change it. Returns none if that changes nothing.
+fn rearrange(edit app: App, edit rng: random.Rng, model: Model, move: Move) -> Model? {
+  order = model.picks()
+  wanted = try rng.choice(order.filter(pick => (pick is :home(_)) == (move is :removal)))
+  held = copy app.hand
+  for pick in order {
+    app.pick_next()
+    if pick == wanted { break }
+  }
+
+  next = match wanted {
+    :stair(at) => model.without_stair(at)
+    :home(family) => {
+      expect app.held_squares().map(square => spot(square)) == model.spots_of(:home(family))
+      app.choose(rng.below(3))
+      hold_anywhere(edit app, edit rng)
+      model.with_home_moved(family, app.held_squares().map(square => spot(square)))
+    }
+  }
+
+  app.build()
+  expect (app.picked is none) == (next is not none)
+  app.drop_pick()
+  expect app.hand == held
+  if next == some(model) { none } else { next }
+}
+
+fn play_against_model(seed: u32, move_of: fn(Int) -> Move) -> Record {
   var app = App.new(seed), rng = random.stream(seed, 1), record = Record {}
   var model = Model.new(app.game.arrivals.map(arrival => arrival.family))
   var past = List<(Model, Move)>()
-  random_moves = List.filled_by(1500, _ => move_for(rng.below(600)))
+  random_moves = List.filled_by(1500, _ => move_of(rng.below(600)))
 
   // Each game is then played out, and undone from the final score to beyond its start.
-  for at, move in random_moves + List.filled(11, Move.send_away) + List.filled(18, Move.undo) {
+  for at, move in random_moves + List.filled(11, Move.send_away) + List.filled(50, Move.undo) {
     before = copy app.game
     if move is :undo {
       app.undo()
@@ -71,23 +107,39 @@ fn play_against_model(seed: u32) -> Record {
     game = app.game
     expect game.turn == model.turn and game.is_over() == model.is_over()
     expect game.layout.stairs_left() == model.stairs_left()
+    expect game.layout.plan.stairs.map(square => spot(square)).sorted() == model.spots_of(:stair)
+    expect game.removals_left() == model.removals_left
+    for home, room in game.layout.plan.rooms {
+      expect room.map(square => spot(square)) == model.spots_of(:home(game.residents[home]))
+    }
+
     expect game.households().map(household => household.home)
       == model.order.map(family => model.comfort(family))
     expect game.score() == model.score()
     record.most_housed = max(record.most_housed, game.residents.size)
   }
 
+  expect app.game == App.new(seed).game
   record
 }
 
 test "random games agree with the model after every move" {
-  records = List.filled_by(60, seed => play_against_model(u32(seed)))
+  records = List.filled_by(60, seed => play_against_model(u32(seed), move_for))
 
   // The boot has to get crowded for the comparison to mean much.
   expect records.count(record => record.most_housed >= 8) >= 10
 
   // And play has to go on after each kind of move has been undone.
   for move in [Move.room, :stair, :send_away] {
+    expect records.count(record => record.played_on_after.has(move)) >= 10
+  }
+}
+
+test "so do random games in which homes are moved and stairs are taken down" {
+  set_time_limit(120s)
+  records = List.filled_by(60, seed => play_against_model(u32(seed), rearranging_move_for))
+  expect records.count(record => record.most_housed >= 7) >= 10
+  for move in [Move.removal, :take_down] {
     expect records.count(record => record.played_on_after.has(move)) >= 10
   }
 }
