@@ -139,7 +139,7 @@ pub fn Model.is_shut_in(self, family: Family) -> Bool {
 }
 
 // Returns none if the family may not have this room.
-fn Model.with_home(self, family: Family, spots: [Int]) -> Model? {
+pub fn Model.with_home(self, family: Family, spots: [Int]) -> Model? {
   if spots.any(at => not @is_air(at) or @things[at] is :stair) { return none }
   next = @with_any(:home(family), spots)
   if @order.any(anyone => next.is_shut_in(anyone)) { none } else { next }

@@ -4,12 +4,14 @@ import ./scenes { Scene, roster_row, surname }
 
 fn words(text: Str) -> List<Text> { text.words().map(word => "{word}") }
 
-test "the title has the stairs and the score so far, and not what's only held" {
+test "the title has the stairs, the score and the removals so far, and not what's only held" {
   script = each(scenes.games)
   for scene in scenes.of_game(script) {
     left = scene.built.stairs_left()
     expect words(scene.text(0, from: 33))
       == words("Stairs {left} {"╫".repeat(left)} Score {scene.built.score()} Game {script.seed}")
+    if scene.built.is_over() { continue }
+    expect scene.text(1, from: 33).trim() == "Removals {scene.built.removals_left}"
   }
 }
 
@@ -34,7 +36,7 @@ test "the list of families shows how everyone would fare after building what's h
     expect scene.text(10, from: 55) == "wanted    ≥3    ≤1    ≤4 "
     shown = scene.shown()
     for turn, family in shown.order {
-      pointer = if turn == scene.built.turn { ">" } else { " " }
+      pointer = if turn == scene.featured_turn() { ">" } else { " " }
       name = surname(family) + if model.loud.has(family) { "!" } else { "" }
       is_gone = turn < scene.built.turn and shown.comfort(family) is none
       rest: Text = if is_gone { "   sent away      " } else { measures(shown, family) }
@@ -95,7 +97,7 @@ test "what's held over the card leaves the rest of it as it was" {
 test "the card says who has come, what they want and whether they're loud" {
   for scene in scenes.of_game(each(scenes.games)) {
     if not shows_whole_card(scene) { continue }
-    family = scene.built.order[scene.built.turn]
+    family = scene.featured()
     wishes = model.wishes(family).map(wish => asked_for(wish)).join(" and ")
     expect scene.text(2, from: 33).trim() == "The {surname(family)}s  want {wishes}"
     expect scene.text(3).contains("Loud!") == model.loud.has(family)
@@ -115,13 +117,27 @@ fn pictured(scene: Scene, choice: Int, paint: Str) -> List<Int> {
   spots
 }
 
+// The four ways to turn these cells, each as spots that are counted from its first.
+fn turnings(upright: [(Int, Int)]) -> List<List<Int>> {
+  var cells = copy upright, found = List<List<Int>>()
+  for _ in 0..4 {
+    cells = cells.map(((column, row)) => (-row, column))
+    spots = cells.map(((column, row)) => row * model.width + column).sorted()
+    found.push(spots.map(at => at - spots[0]))
+  }
+
+  found
+}
+
 test "the card shows the three shapes, and marks the one that's held, the way that it's turned" {
   for scene in scenes.of_game(each(scenes.games)) {
     if not shows_whole_card(scene) { continue }
     for choice in 0..3 {
-      is_held = not scene.app.hand.has_stair and scene.held.size == 3 + choice
+      is_held = scene.holds_room() and scene.held.size == 3 + choice
       spots = pictured(scene, choice, if is_held { "██" } else { "▒▒" })
       expect spots.size == 3 + choice and scene.text(5).contains("[{choice + 1}]") == is_held
+      offered = scene.app.game.arrivals[scene.featured_turn()].shapes[choice]
+      expect turnings(offered.cells).has(spots.map(at => at - spots[0]))
       if is_held {
         expect spots.map(at => at - spots[0] + scene.held[0]) == scene.held
       }
@@ -131,7 +147,13 @@ test "the card shows the three shapes, and marks the one that's held, the way th
 
 // Every message that would be a true reason to refuse what's held.
 fn true_refusals(scene: Scene) -> List<Text> {
-  built = scene.built
+  if scene.picks_stair() {
+    tried = scene.built.with_any(:nothing_built, scene.held)
+    first = tried.order.first_where(family => tried.is_shut_in(family)) else return []
+    return ["That would shut the {surname(first)}s in."]
+  }
+
+  built = scene.built.without_home(scene.featured())
   var reasons = List<Text>()
   for at in scene.held {
     if model.bare_boot[at] == ' ' { reasons.push("That would poke through the leather.") }
@@ -142,7 +164,7 @@ fn true_refusals(scene: Scene) -> List<Text> {
     }
   }
 
-  if scene.app.hand.has_stair {
+  if scene.holds_stair() {
     if built.is_air(scene.held[0]) and model.bare_boot[scene.held[0]] is '|' | '^' {
       reasons.push("There's already a lace to climb there.")
     }
@@ -151,11 +173,11 @@ fn true_refusals(scene: Scene) -> List<Text> {
       reasons.push("There are no stairs left. Press s to go back to the room.")
     }
   } else if reasons.is_empty() {
-    tried = built.with_any(:home(built.order[built.turn]), scene.held)
-    for turn, family in built.order {
+    tried = built.with_any(:home(scene.featured()), scene.held)
+    for family in built.order {
       if not tried.is_shut_in(family) { continue }
       reasons.push(
-        if turn != built.turn {
+        if family != scene.featured() {
           "That would shut the {surname(family)}s in."
         } else if scene.held.any(at => tried.can_stand(at - 1) or tried.can_stand(at + 1)) {
           "They'd have no way out. They could step out, but not reach the cuff or toe."
@@ -185,6 +207,8 @@ fn true_forecast(before: Model, after: Model) -> Text {
   change = after.score() - before.score()
   var line: Text = if after.stairs_left() < before.stairs_left() {
     "A stair fits here"
+  } else if after.stairs_left() > before.stairs_left() {
+    "Take this stair down"
   } else {
     "It fits"
   }
@@ -197,14 +221,12 @@ fn true_forecast(before: Model, after: Model) -> Text {
 }
 
 fn has_no_place(scene: Scene) -> Bool {
-  var cells = scene.held.map(at => (at % model.width, at / model.width))
-  for _ in 0..4 {
-    cells = cells.map(((column, row)) => (-row, column))
-    offsets = cells.map(((column, row)) => (row - cells[0].1) * model.width + column - cells[0].0)
+  built = scene.built.without_home(scene.featured())
+  for offsets in turnings(scene.held.map(at => (at % model.width, at / model.width))) {
     for first in scenes.spots_inside() {
       spots = offsets.map(offset => first + offset)
       if spots.all(at => 0 <= at < model.bare_boot.size)
-          and scene.built.with_room(spots) is not none {
+          and built.with_home(scene.featured(), spots) is not none {
         return false
       }
     }
@@ -222,7 +244,12 @@ test "the message under the boot is true, and each kind of message turns up" {
     messages.add(message)
     if message.contains("fits nowhere") {
       expect has_no_place(scene)
-      expect message.contains("add a stair") == (scene.built.stairs_left() > 0)
+      is_newcomer = scene.picked is none
+      expect message.contains("add a stair") == (is_newcomer and scene.built.stairs_left() > 0)
+      expect message.contains(" m ") == (is_newcomer and not scene.built.picks().is_empty())
+      expect message.contains(" x") == is_newcomer and message.ends_with(".")
+    } else if scene.offered == some(scene.built) {
+      expect message == "The {surname(scene.featured())}s live here now."
     } else if scene.offered is some(next) {
       expect message == true_forecast(scene.built, next)
     } else {
@@ -245,6 +272,9 @@ test "the message under the boot is true, and each kind of message turns up" {
     "would get",
     " more.)",
     ": -",
+    "live here now",
+    "Take this stair down",
+    "go back with Escape",
   ]
   expect kinds.filter(kind => not messages.any(message => message.contains(kind))) == []
 }

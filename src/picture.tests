@@ -43,8 +43,9 @@ test "each open square shows what's there, whether it has enough light and wheth
 // What there is on a spot, or over it.
 fn situation(scene: Scene, at: Int) -> Text {
   if scene.held.has(at) {
+    if scene.picks_stair() { return "picked stair" }
     verdict = if scene.offered is none { "refused" } else { "allowed" }
-    return "{verdict} {if scene.app.hand.has_stair { "stair" } else { "room" }}"
+    return "{verdict} {if scene.holds_stair() { "stair" } else { "room" }}"
   }
 
   match scene.built.things[at] {
@@ -73,8 +74,8 @@ test "an exit has its arrow exactly when no room covers it" {
 
   expect wrong.keys() == []
 
-  // The toe is seen in all eight situations, and the cuff in six, since no stair can go there.
-  expect met.size == 8 + 6
+  // The toe is seen in all nine situations, and the cuff in six, since no stair can go there.
+  expect met.size == 9 + 6
 }
 
 test "a square is more golden than another just when it has more light" {
@@ -92,7 +93,7 @@ test "a square is more golden than another just when it has more light" {
   }
 }
 
-test "the footprints are the newcomers' shortest way out, and nobody else's" {
+test "the footprints are the held room's shortest way out, and nobody else's" {
   for scene in scenes.of_game(each(scenes.games)) {
     if not scene.offers_room() {
       expect footprints(scene).is_empty()
@@ -102,7 +103,7 @@ test "the footprints are the newcomers' shortest way out, and nobody else's" {
     shown = scene.shown()
     walks = shown.distances(true)
     trail = footprints(scene).sorted_by(at => -walks[at])
-    expect shown.comfort(shown.order[scene.built.turn])?.climb == some(trail.size)
+    expect shown.comfort(scene.featured())?.climb == some(trail.size)
     expect scene.held.any(at => (at - trail[0]).abs() == 1)
     for i, at in trail {
       expect walks[at] == trail.size - i

@@ -70,12 +70,17 @@ test "each home has one door, which opens on its shortest way out" {
   }
 }
 
-test "just what's held is highlighted, and it's crossed out just when it's refused" {
+test "just what's held or picked is highlighted, and what's held is crossed out just if refused" {
   for scene in scenes.of_game(each(scenes.games)) {
     if not scene.shows_boot() { continue }
     for at in spots_inside() {
       is_held = scene.held.has(at)
       expect scene.style(at).reverse == is_held
+      if is_held and scene.picks_stair() {
+        expect scene.art(at)[0] == if bare_boot[at] == 'o' { "╠()╣" } else { "╠══╣" }
+        continue
+      }
+
       expect scene.art(at)[0].contains("><") == (is_held and scene.offered is none)
       expect (scene.art(at)[0] == "╠══╣") == (is_held and scene.offers_stair())
     }

@@ -5,7 +5,7 @@ import extra/term_ui as ui
 import extra/tui { Frame, Style }
 import ./app { App }
 import ./family { Family }
-import ./model { Model, spot, unreachable, width }
+import ./model { Model, Pick, spot, unreachable, width }
 import ./view
 
 pub data Cell { glyph: Char, style: Style }
@@ -14,9 +14,10 @@ pub data Scene {
   cells: List<List<Cell>>,
   app: App,
   built: Model,
-  // The spots of what's being held, which are none once the game is over.
+  picked: Pick?,
+  // The spots of what's being held or of a picked stair, which are none once the game is over.
   held: List<Int>,
-  // How things would be after building what's held, or none if that's refused.
+  // How things would be after Space, or none if that's refused.
   offered: Model?,
 }
 
@@ -24,10 +25,20 @@ pub data Scene {
 pub fn Scene.shown(self) -> Model { @offered else @built }
 
 pub fn Scene.shows_boot(self) -> Bool { not @built.is_over() or @app.is_admiring }
-pub fn Scene.offers_room(self) -> Bool { @offered is not none and not @app.hand.has_stair }
-pub fn Scene.offers_stair(self) -> Bool { @offered is not none and @app.hand.has_stair }
+pub fn Scene.picks_stair(self) -> Bool { @picked is some(:stair(_)) }
+pub fn Scene.holds_stair(self) -> Bool { @picked is none and @app.hand.has_stair }
+pub fn Scene.holds_room(self) -> Bool { not @picks_stair() and not @holds_stair() }
+pub fn Scene.offers_room(self) -> Bool { @offered is not none and @holds_room() }
+pub fn Scene.offers_stair(self) -> Bool { @offered is not none and @holds_stair() }
 
-// Whether a spot is covered by a refused room or a held stair, which hide what's behind them.
+// The turn of the family that the card is meant to show.
+pub fn Scene.featured_turn(self) -> Int {
+  @built.order.find_where(family => @picked == some(Pick.home(family))) else @built.turn
+}
+
+pub fn Scene.featured(self) -> Family { @built.order[@featured_turn()] }
+
+// Whether a spot is covered by a refused room, or by a stair that's held or picked.
 pub fn Scene.hides(self, at: Int) -> Bool { @held.has(at) and not @offers_room() }
 
 pub fn Scene.text(self, row: Int, from: Int = 0, to: Int = 80) -> Text {
@@ -86,6 +97,7 @@ type Player {
   app: App,
   session: ui.Session,
   built: Model,
+  picked: Pick? = none,
   past: List<Model> = [],
   seen: List<Scene> = [],
 }
@@ -100,26 +112,56 @@ fn Player.new(seed: u32) -> Player {
 
 fn Player.scene(self) -> read Scene { @seen[@seen.size - 1] }
 
-// A key that changes the game has to come by itself, for the model to follow it.
+// A key that changes the game or what's picked has to come by itself, for the model to follow it.
 fn Player.press(edit self, keys: Str) {
-  if keys == "u" and @past.pop() is some(earlier) { @built = earlier }
-  if keys == "x" { @advance_to(@built.without_newcomers()) }
-  if keys == " " and @scene().offered is some(next) { @advance_to(next) }
+  @follow(keys)
   @session.send_keys(keys)
   frame = @session.render((edit provider) => with ui.View = edit provider { view.show(edit @app) })
   expect @app.game.turn == @built.turn
 
-  var scene = Scene { cells: cells_of(frame), app: @app, built: @built, held: [], offered: none }
+  var scene = Scene {
+    cells: cells_of(frame),
+    app: @app,
+    built: @built,
+    picked: @picked,
+    held: [],
+    offered: none,
+  }
+
   if not @built.is_over() {
-    scene.held = @app.held_squares().map(square => spot(square))
-    scene.offered = if @app.hand.has_stair {
-      @built.with_stair(scene.held[0])
+    scene.held = if @picked is some(:stair(at)) {
+      [at]
     } else {
-      @built.with_room(scene.held)
+      @app.held_squares().map(square => spot(square))
+    }
+
+    scene.offered = match @picked {
+      some(:stair(at)) => @built.without_stair(at)
+      some(:home(family)) => @built.with_home_moved(family, scene.held)
+      none if scene.holds_stair() => @built.with_stair(scene.held[0])
+      none => @built.with_room(scene.held)
     }
   }
 
   @seen.push(scene)
+}
+
+fn Player.follow(edit self, key: Str) {
+  if key is "m" | "M" {
+    // The newcomers are just past the end.
+    order = @built.picks()
+    at = order.find_where(pick => some(pick) == @picked) else order.size
+    @picked = order.get((at + if key == "m" { 1 } else { -1 }).floor_mod(order.size + 1))
+  } else if key == " " and @scene().offered is some(next) {
+    if next != @built { @advance_to(next) }
+    @picked = none
+  } else if @picked is not none {
+    if key is "u" | "\x1b" { @picked = none }
+  } else if key == "u" and @past.pop() is some(earlier) {
+    @built = earlier
+  } else if key == "x" {
+    @advance_to(@built.without_newcomers())
+  }
 }
 
 fn Player.advance_to(edit self, take next: Model) { @past.push(replace(edit @built, next)) }
@@ -146,8 +188,22 @@ fn next_keys(edit rng: random.Rng, scene: Scene) -> Text {
   }
 }
 
+fn next_rearranging_keys(edit rng: random.Rng, scene: Scene) -> Text {
+  match rng.below(16) {
+    0 => "m"
+    1 => "M"
+    2 if scene.picked is not none => "\x1b"
+    else => next_keys(edit rng, scene)
+  }
+}
+
 // A game's opening is played by hand, with Space after each run of keys. The rest is random.
-pub data Script { seed: u32, opening: List<Text> = [] }
+pub data Script {
+  seed: u32,
+  opening: List<Text> = [],
+  // These follow the opening with no Space. If there are any, the random play picks things too.
+  picking: List<Text> = [],
+}
 
 // Random play seldom fits in more than six families, so this houses all eleven.
 const full_house: List<Text> = [
@@ -179,6 +235,18 @@ pub const games: List<Script> = [
   Script { seed: 4 },
   Script { seed: 5 },
   Script { seed: 6 },
+  Script {
+    seed: 1,
+    opening: full_house[..11],
+    picking: ["m", "3f", "x", "s", "m", "3f", "m", "3f", "m", "f"],
+  },
+  Script { seed: 1, opening: shortcut, picking: List.filled(9, "M") },
+  Script {
+    seed: 1,
+    opening: covered_cuff,
+    picking: ["m", "j", "hhjjjjjj", "f", " ", "m", "2f", " ", "m", "3f", " ", "m"],
+  },
+  Script { seed: 7, picking: ["x", "f", " ", "m"] },
 ]
 
 // Plays a game to its final score, and then looks at the boot.
@@ -189,7 +257,17 @@ pub fn of_game(script: Script) -> List<Scene> {
     player.press(" ")
   }
 
-  while not player.built.is_over() { player.press(next_keys(edit rng, player.scene())) }
+  for keys in script.picking { player.press(keys) }
+  while not player.built.is_over() {
+    player.press(
+      if script.picking.is_empty() {
+        next_keys(edit rng, player.scene())
+      } else {
+        next_rearranging_keys(edit rng, player.scene())
+      }
+    )
+  }
+
   player.press("\t")
   player.seen
 }
@@ -226,6 +304,15 @@ test "the games reach the scenes in which a slip would show" {
     (shown, light) = (scene.shown(), scene.shown().daylight())
     spots_inside().any(at => shown.is_air(at) and light[at] == 0)
   })
+
+  // The removals run out, and a home is picked whose family came after one that was sent away.
+  expect scenes.any(scene => scene.built.removals_left == 0 and scene.picked is not none)
+  expect scenes.any(
+    scene => scene.picked is some(:home(_))
+      and scene.built.order[..scene.featured_turn()].any(
+        family => scene.built.comfort(family) is none
+      )
+  )
 
   // A held stair changes somebody's noise, and another changes somebody's climb.
   stairs = scenes.filter(scene => scene.offers_stair())

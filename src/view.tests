@@ -178,7 +178,7 @@ fn quits_after(keys: Str) -> Bool {
 }
 
 test "q asks on the bottom line after a room, a stair or a sending away, and y leaves" {
-  keys = each(" ", "s ", "x", " ?", "xxxxxxxxxxxu")
+  keys = each(" ", "s ", "x", " ?", "xxxxxxxxxxxu", " ml", "s m", "s m ")
   (before, asking) = (screen_after(keys), screen_after("{keys}q"))
   expect asking.lines()[..23] == before.lines()[..23] and asking.lines()[23] == question
   expect not quits_after("{keys}q") and quits_after("{keys}qy")
@@ -390,6 +390,7 @@ test "the key line has only the keys that work" {
 
 const key_runs: List<Text> = [
   "f ", "2f ", "3f ", "s ", " ", "xxx", "r", "u", "n", "\t", "?", "hhhh", "jjj", "kkk", "llll",
+  "m", "M", "mf ", "M ", "\x1b",
 ]
 
 test "no run of keys breaks the game, and undo leads all the way back" (
@@ -418,7 +419,12 @@ test "after any run of keys, q loses no unfinished game, and staying changes not
   before = copy app
   session.send_keys("q")
   asking = render(edit session, edit app)
-  expect session.has_quit() == (before.game.is_over() or before.game == Game.new(before.game.seed))
+
+  // A stair that was built and taken down leaves a new game's boot, but two moves to undo.
+  var undone = copy before
+  undone.undo()
+  is_untouched = [before.game, undone.game].all(game => game == Game.new(game.seed))
+  expect session.has_quit() == (before.game.is_over() or is_untouched)
   if session.has_quit() { return }
   expect asking.lines()[23] == question and page(app).runs()[..23] == page(before).runs()[..23]
 
