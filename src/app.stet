@@ -3,7 +3,10 @@ import ./boot { Square }
 import ./family { Family }
 import ./game { Game }
 import ./hand { Choice, Hand }
-import ./layout { Layout, Refusal, blames_rightly, has_place_for_stair, is_legal }
+import ./layout {
+  Layout, Refusal, blames_first_shut_in, blames_rightly, has_place_for_stair, is_legal,
+  lets_everyone_out,
+}
 import ./plan { Room }
 
 // Something that's already built, which the player may change. A home is its room's index.
@@ -25,9 +28,23 @@ pub type App {
   claim (@picked is none) == (@set_aside is none)
   claim if @picked is some(pick) { can_pick(@game, pick) }
 
+  // What's held for a picked home is one of its own family's three shapes.
+  claim if @picked is some(:home(home)) {
+    not @hand.has_stair and every arrival in @game.arrivals {
+      if @game.residents.get(home) == some(arrival.family) {
+        identical(@hand.offered, arrival.shapes)
+      }
+    }
+  }
+
   // Nothing but a move or an undo changes the game, or what there is to undo.
   claim every method except [build, send_away, undo, advance_to, switch_to] {
     identical(@game, old @game) and identical(@past, old @past)
+  }
+
+  // Nor does anything else that's done while picking disturb what was held for the newcomers.
+  claim every method except [build, send_away, undo, advance_to, switch_to] {
+    if old @picked is not none { identical(@newcomers_hand(), (old self).newcomers_hand()) }
   }
 
 // What would come of building what's being held, or of changing what's picked.
@@ -40,6 +57,8 @@ pub fn App.new(seed: u32) -> App {
 
 pub fn App.held_squares(self) -> Room { @hand.squares() }
 
+spec fn App.newcomers_hand(self) -> Hand { @set_aside else @hand }
+
 // The turn of the family on the card, which is the picked home's or else the newcomers'.
 pub fn App.featured_turn(self) -> Size {
   if @picked is some(:home(home)) { @game.turn_of(home) } else { @game.turn }
@@ -50,19 +69,22 @@ pub fn App.featured_family(self) -> Family { @game.arrivals[@featured_turn()].fa
 pub fn App.move_by(edit self, columns: Int, rows: Int) { @hand.move_by(columns, rows) }
 pub fn App.choose(edit self, choice: Choice) { @hand.choose(choice) }
 pub fn App.turn(edit self) { @hand.turn() }
-pub fn App.toggle_stair(edit self) { @hand.toggle_stair() }
+
+pub fn App.toggle_stair(edit self) {
+  require @picked is none
+
+  @hand.toggle_stair()
+}
 
 pub fn App.find_place(edit self) {
   @hand.find_place(room => is_allowed(@game.layout, @picked, room))
 }
 
 fn is_allowed(layout: Layout, picked: Pick?, room: Room) -> Bool {
-  _ = (if picked is some(:home(home)) {
-    layout.with_room_moved(home, room)
+  if picked is some(:home(home)) {
+    _ = layout.with_room_moved(home, room) catch _ { return false }
   } else {
-    layout.with_room(room)
-  }) catch _ {
-    return false
+    _ = layout.with_room(room) catch _ { return false }
   }
 
   true
@@ -99,6 +121,7 @@ fn following(order: [Pick], current: Pick?) -> Pick? {
 
 fn App.pick(edit self, wanted: Pick?) {
   proved require if wanted is some(pick) { can_pick(@game, pick) }
+  claim @picked == wanted and identical(@newcomers_hand(), (old self).newcomers_hand())
 
   @drop_pick()
   if wanted is none { return }
@@ -113,58 +136,71 @@ fn App.pick(edit self, wanted: Pick?) {
 
 // Goes back to the newcomers.
 pub fn App.drop_pick(edit self) {
+  claim @is_back_from(old self)
+
   if @set_aside.take() is some(earlier) { @hand = earlier }
   @picked = none
+}
+
+// Whether this is `before` back with the newcomers, and nothing else changed.
+spec fn App.is_back_from(self, before: App) -> Bool {
+  identical(self, App { ..before, hand: before.newcomers_hand(), picked: none, set_aside: none })
 }
 
 pub fn App.prospect(self) -> Prospect {
   require not @game.is_over()
 
-  match @picked {
-    none => @newcomers_prospect()
-    some(:home(home)) => removal_prospect(@game, home, @held_squares())
-    some(:stair(square)) => taking_down_prospect(@game, square)
-  }
-}
-
-fn removal_prospect(take game: Game, home: Size, room: Room) -> Prospect {
-  if room == game.layout.plan.rooms[home] { return :already_home }
-  game.move_home(home, room) catch refusal { return :refused(refusal) }
-  :allowed(game)
-}
-
-fn taking_down_prospect(take game: Game, square: Square) -> Prospect {
-  game.take_down(square) catch refusal { return :refused(refusal) }
-  :allowed(game)
-}
-
-fn App.newcomers_prospect(self) -> Prospect {
-  require not @game.is_over()
-
-  // What's offered is just what's held, and it's only refused if the rules forbid it.
+  // What's offered is just what's held or picked, and it's only refused if the rules forbid it.
   spec plan = @game.layout.plan
   spec held = @held_squares()
-  claim (result is :allowed(_))
-    == if @hand.has_stair {
-      has_place_for_stair(plan, held[0])
-    } else {
-      is_legal(plan.with_room(held))
-    }
+  claim if @picked is none {
+    (result is :allowed(_))
+      == if @hand.has_stair {
+        has_place_for_stair(plan, held[0])
+      } else {
+        is_legal(plan.with_room(held))
+      }
+  }
 
-  claim match result {
-    :allowed(next) if @hand.has_stair => next.has_added_stair(@game, held[0])
-    :allowed(next) => next.has_housed(@game, held)
-    :refused(reason) =>
-      @hand.has_stair or blames_rightly(plan.with_room(held), plan.rooms.size, reason)
-    :already_home => false
+  claim if @picked is none {
+    match result {
+      :allowed(next) if @hand.has_stair => next.has_added_stair(@game, held[0])
+      :allowed(next) => next.has_housed(@game, held)
+      :refused(reason) =>
+        @hand.has_stair or blames_rightly(plan.with_room(held), plan.rooms.size, reason)
+      :already_home => false
+    }
+  }
+
+  claim if @picked is some(:home(home)) {
+    wanted = plan.with_room_moved(home, held)
+    match result {
+      :allowed(next) =>
+        held != plan.rooms[home] and is_legal(wanted) and next.has_moved_home(@game, home, held)
+      :refused(reason) => not is_legal(wanted) and blames_rightly(wanted, home, reason)
+      :already_home => held == plan.rooms[home]
+    }
+  }
+
+  claim if @picked is some(:stair(square)) {
+    wanted = plan.without_stair(square)
+    match result {
+      :allowed(next) => lets_everyone_out(wanted) and next.has_taken_down(@game, square)
+      :refused(reason) => blames_first_shut_in(wanted, reason)
+      :already_home => false
+    }
   }
 
   var next = copy @game
   squares = @held_squares()
-  if @hand.has_stair {
-    next.build_stair(squares[0]) catch refusal { return :refused(refusal) }
-  } else {
-    next.move_in(squares) catch refusal { return :refused(refusal) }
+  match @picked {
+    none if @hand.has_stair => next.build_stair(squares[0])
+    none => next.move_in(squares)
+    some(:home(home)) if squares == next.layout.plan.rooms[home] => return :already_home
+    some(:home(home)) => next.move_home(home, squares)
+    some(:stair(square)) => next.take_down(square)
+  } catch refusal {
+    return :refused(refusal)
   }
 
   :allowed(next)
@@ -173,9 +209,9 @@ fn App.newcomers_prospect(self) -> Prospect {
 // A refusal needs no report, since the screen shows it before the key is pressed.
 pub fn App.build(edit self) {
   claim match (old self).prospect() {
-    :allowed(next) => identical(@game, next) and @remembers(old self)
+    :allowed(next) => identical(@game, next) and @remembers(old self) and @picked is none
     :refused(_) => identical(self, old self)
-    :already_home => identical(@game, old @game) and identical(@past, old @past)
+    :already_home => @is_back_from(old self)
   }
 
   match @prospect() {

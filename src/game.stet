@@ -41,6 +41,19 @@ pub type Game {
     any i in 0..@turn { @arrivals[i].family == family }
   }
 
+  // Homes stay in their families' order of arrival.
+  claim every home, family in @residents {
+    every earlier in 0..home { arrives_before(@arrivals, @residents[earlier], family) }
+  }
+
+spec fn arrives_before(arrivals: [Arrival], first: Family, second: Family) -> Bool {
+  every i, one in arrivals {
+    every j, other in arrivals {
+      if one.family == first and other.family == second { i < j }
+    }
+  }
+}
+
 pub fn Game.new(seed: u32) -> Game {
   claim result.seed == seed
     and result.turn == 0

@@ -17,6 +17,7 @@ pub type Hand {
   column: Int = 0,
   row: Int = boot.rows - 1,
 }
+  claim every method except [offer] { identical(@offered, old @offered) }
 
 // Holds the first shape in the heel.
 pub fn Hand.new(offered: [Shape; 3]) -> Hand {
@@ -27,6 +28,8 @@ pub fn Hand.new(offered: [Shape; 3]) -> Hand {
 
 // Holds a room where it stands, turned as it stands.
 pub fn Hand.over(offered: [Shape; 3], room: Room) -> Hand {
+  claim identical(result.offered, offered) and not result.has_stair
+
   for choice in 0..3 {
     for turns in 0..4 {
       trial = offered[choice].turned_by(turns)
