@@ -51,24 +51,49 @@ test "rooms, stairs and sending a family away can all be undone" {
   expect app.game == Game.new(1) and app.shapes() == App.new(1).shapes()
 }
 
-test "finding a place visits every allowed one, and no other" {
-  var app = App.new(1)
-  app.build()
-  app.choose(each(0, 1, 2))
+fn App.check_finding(edit self) {
   var by_hand = Set<Room>(), found = Set<Room>()
   for _ in 0..4 {
-    app.turn()
+    @turn()
     for square in 0..108 {
-      app.move_by(-20, -20)
-      app.move_by(square % 12, square / 12)
-      if app.prospect() is :allowed(_) { by_hand.add(app.held_squares()) }
+      @move_by(-20, -20)
+      @move_by(square % 12, square / 12)
+      if @prospect() is not :refused(_) { by_hand.add(@held_squares()) }
     }
   }
 
   for _ in 0..by_hand.size {
-    app.find_place()
-    found.add(app.held_squares())
+    @find_place()
+    found.add(@held_squares())
   }
 
   expect found == by_hand and found.size > 10
+}
+
+test "finding a place visits every allowed one, and no other" {
+  var app = App.new(1)
+  app.build()
+  app.choose(each(0, 1, 2))
+  app.check_finding()
+}
+
+test "it does the same for a picked home, and includes the place that it has" {
+  var app = App.new(1)
+  app.build()
+  app.pick_next()
+  app.choose(each(0, 1, 2))
+  app.check_finding()
+}
+
+test "a picked home is turned as it stands, and its other shapes as they were offered" {
+  var app = App.new(1)
+  offered = app.shapes()
+  app.turn()
+  app.choose(2)
+  for _ in 0..each(0..4) { app.turn() }
+  app.find_place()
+  standing = app.hand.shape(2)
+  app.build()
+  app.pick_next()
+  expect app.shapes() == [offered[0], offered[1], standing] and app.hand.choice == 2
 }

@@ -36,6 +36,20 @@ fn main() {
   terminal.add("\r".bytes)
   wait_for(terminal, edit screen, "↑↑")
   for keys in moves { terminal.add("{keys}\r".bytes) }
+  wait_for(terminal, edit screen, "Final score 190")
+
+  // In the fullest boot that has a turn left, pick both kinds of thing and come back by Escape.
+  for (keys, text) in [
+    ("um", "The Hoopers live here now."),
+    ("\x1b", "The Inkles  want"),
+    ("M", "╠══╣"),
+    ("\x1b", "x away"),
+  ] {
+    terminal.add(keys.bytes)
+    wait_for(terminal, edit screen, text)
+  }
+
+  terminal.add("\r".bytes)
   wait_for(terminal, edit screen, "11 of 11 families housed, 13 of 16 wishes granted")
   wait_for(terminal, edit screen, "Final score 190")
   terminal.add("q".bytes)
