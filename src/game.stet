@@ -192,7 +192,7 @@ pub fn Game.build_stair(edit self, square: Square) {
 }
 
 pub fn Game.take_down(edit self, square: Square) {
-  require @layout.plan.stairs.has(square)
+  proved require @layout.plan.stairs.has(square)
 
   spec wanted = (old @layout).plan.without_stair(square)
   claim if fails { identical(self, old self) }
