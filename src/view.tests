@@ -403,8 +403,17 @@ test "no run of keys breaks the game, and undo leads all the way back" (
     expect render(edit session, edit app).contains("Eleven Families")
   }
 
-  for _ in 0..11 + 6 { app.undo() }
+  // Besides the eleven turns, each run of keys makes one move at most.
+  for _ in 0..11 + choices.size { app.undo() }
   expect app.game == Game.new(app.game.seed)
+}
+
+test "undo leads all the way back from a game with more moves than turns and stairs" {
+  // A stair is built four times and taken down three, so with the turns there are 18 moves.
+  ended = "s M  M  M  {"x".repeat(11)}"
+  expect screen_after(ended + "u".repeat(17)).contains("Stairs 5")
+  expect screen_after(ended + "u".repeat(18)).contains("Stairs 6")
+  expect quits_after(ended + "u".repeat(18) + "q")
 }
 
 test "after any run of keys, q loses no unfinished game, and staying changes nothing" (
