@@ -109,8 +109,17 @@ fn picks(game: Game) -> List<Pick> {
 
 pub fn App.has_anything_to_pick(self) -> Bool { not picks(@game).is_empty() }
 
-pub fn App.pick_next(edit self) { @pick(following(picks(@game), @picked)) }
-pub fn App.pick_previous(edit self) { @pick(following(picks(@game).reversed(), @picked)) }
+pub fn App.pick_next(edit self) {
+  claim identical(@newcomers_hand(), (old self).newcomers_hand())
+
+  @pick(following(picks(@game), @picked))
+}
+
+pub fn App.pick_previous(edit self) {
+  claim identical(@newcomers_hand(), (old self).newcomers_hand())
+
+  @pick(following(picks(@game).reversed(), @picked))
+}
 
 // None stands for the newcomers, who come before the first pick and after the last.
 fn following(order: [Pick], current: Pick?) -> Pick? {
