@@ -1,7 +1,11 @@
 # Notes
 
 ## Open questions
-None.
+**Should a stair that a family walks on top of count as spare?** The ticket for t calls a stair spare when no shortest way out passes through its square, and a way over the top of one passes through the square above. So for now it's spare, with these results:
+- If the family has another way out, t takes the stair down, even if their climb gets longer and costs them a wish.
+- If they'd be shut in, rule 2 outranks the ticket. That stair stays, with no message, and the other spare stairs still come down.
+
+Counting such a stair as in use would be simpler, and t would then never lengthen a climb.
 
 ## Rules that must always hold
 1. Rooms never overlap, and never poke out of the boot or sit on a stair.
@@ -15,10 +19,13 @@ None.
 9. What the screen shows is true of the boot as it would be after building what's held, moving the picked home or taking down the picked stair, or as it stands if that's refused. The score, stairs and removals at the top count only what has been done.
 10. The picture marks an exit with its arrow exactly when no room covers it. A held room counts only if it's allowed, so the toe's arrow shows through a refused room, and through a held stair.
 11. Pressing q and then staying leaves everything as it was: the boot, what I'm holding and where, what I've picked, the page that I'm on, and all that I can undo.
-12. A removal changes one family's room, to one of its own three shapes. Taking down removes one stair. Neither changes anything else that's built, who is housed, or whose turn it is.
+12. A removal changes one family's room, to one of its own three shapes. Taking down a picked stair removes just that one. Neither changes anything else that's built, who is housed, or whose turn it is.
 13. No game holds more than three removals.
-14. Taking a stair down is refused exactly when someone would be left with no way out.
+14. Taking a picked stair down is refused exactly when someone would be left with no way out.
 15. However I come back from picking, I hold what I held before, where it was and turned as it was.
+16. t takes down no stair that any family's shortest way out passes through, counting all that are equally short. It takes down every other stair, except where that would break rule 2.
+17. t changes no room, and neither who is housed, whose turn it is, my removals, nor what I'm holding.
+18. After a t that took something down, one u puts back every stair that it took. A t that takes nothing down changes nothing, and adds no step to undo.
 
 ## Other rules
 - No room is refused for the daylight that it takes. A light of 1 is a share, and a lost wish costs its points.
@@ -37,6 +44,8 @@ None.
 - On just the squares that it already has, a picked home's line reads "The Hoopers live here now." f stops there as at any allowed place, so a home's own shape never fits nowhere.
 - A refusal names the first to arrive of those who'd be shut in. A family that's being moved comes after its neighbors, as a newcomer does.
 - While a stair is picked, the card and the list's > stay with the newcomers, and no shape is marked. A stair that can't come down is red.
+- Where t can't take every spare stair without shutting someone in, it first takes those that no shortest way out walks on top of. It then takes the rest from the top left, and leaves each one that someone needs by then.
+- A t that takes something down clears "fits nowhere", as any other change does.
 - While something is picked, the key line shows only keys that work, so it leaves out Enter when that's refused. The newcomers' key line always shows m and x.
 - "Fits nowhere" suggests m to newcomers when there's something to pick, and never a key that does nothing. It's still showing if I pick something and come back without a change.
 - A forecast that would run off the screen ends in "(1 more.)" in place of "(And 1 more.)".
