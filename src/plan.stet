@@ -134,6 +134,13 @@ pub fn Plan.shortest_walks(self) -> List<Route> {
   @walkways().shortest_routes()
 }
 
+// Returns the shortest walk from each square to one that's beside the room, which is empty if there
+// isn't one.
+pub fn Plan.shortest_walks_to(self, room: [Square]) -> List<Route> {
+  is_goal = List.filled_by(square_count, near => room.any(square => boot.is_beside(square, near)))
+  Maze { ..@walkways(), is_goal }.shortest_routes()
+}
+
 fn Plan.walkways(self) -> Maze {
   claim every route: [Square] { result.leads_to_goal(route) == @leads_outside(route) }
 
