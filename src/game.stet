@@ -9,6 +9,7 @@ import ./layout {
 }
 import ./plan { Plan, Room }
 import ./shape { Shape }
+import ./spare
 
 pub const removal_supply = 3
 
@@ -202,6 +203,8 @@ pub fn Game.take_down(edit self, square: Square) {
 
   @layout = @layout.without_stair(square)
 }
+
+pub fn Game.take_down_spare_stairs(edit self) { @layout = spare.taken_down(@layout) }
 
 pub fn Game.send_away(edit self) {
   require not @is_over()

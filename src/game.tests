@@ -49,3 +49,14 @@ test "a removal is counted, and changes the neighbors' comfort too" {
   expect game.households()[1].home?.noise == some(0) and game.removals_left() == 2
   expect game.households()[0].home?.climb == some(9) and game.turn == 2
 }
+
+test "taking the spare stairs down quiets a home, and takes no turn and no removal" {
+  var game = Game.new(1)
+  game.move_in(squares([(0, 8), (1, 8), (2, 8)]))
+  before = copy game
+  for square in squares([(0, 7), (2, 7)]) { game.build_stair(square) }
+  expect game.households()[0].home?.noise == some(2)
+
+  game.take_down_spare_stairs()
+  expect game.households()[0].home?.noise == some(0) and game == before
+}

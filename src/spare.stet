@@ -20,7 +20,23 @@ fn trodden_squares(layout: Layout) -> List<Bool> {
   is_trodden
 }
 
-pub fn stairs_in(layout: Layout) -> List<Square> {
+// Lists the spare stairs from the top left. Those that a way out crosses the top of come last, so
+// that if some have to stay, it's the ones in use and not those of a longer way round.
+fn stairs_in(layout: Layout) -> List<Square> {
   is_trodden = trodden_squares(layout)
-  layout.plan.stairs.filter(stair => not is_trodden[stair])
+  layout.plan.stairs.filter(stair => not is_trodden[stair]).sorted_by(stair => {
+    above = Square.of(stair - boot.columns)
+    (above is some(square) and is_trodden[square], stair)
+  })
+}
+
+// Takes down every spare stair, unless someone would be shut in. That can happen because a way
+// out may cross the top of a stair without passing through its square.
+pub fn taken_down(layout: Layout) -> Layout {
+  var cleared = copy layout
+  for stair in stairs_in(layout) {
+    cleared = cleared.without_stair(stair) catch _ { continue }
+  }
+
+  cleared
 }

@@ -54,3 +54,50 @@ test "a stair has to be spare for every family" {
     """)
   expect stairs_in(layout) == squares([(0, 6)])
 }
+
+test "every spare stair comes down, and no other" {
+  expect taken_down(built(8, "#aaa#....#")) == built(8, ".aaa#....#")
+  expect taken_down(built(8, "######")) == Layout.new()
+}
+
+// The room's only door opens onto the top of a stair, next to the lace.
+const ledge = """
+  aa.|..
+  ..#|.o
+  """
+
+test "a spare stair stays if a family would be shut in without its top, and the rest come down" {
+  layout = built(2, "{ledge}\n#...#")
+  expect stairs_in(layout) == squares([(0, 4), (4, 4), (2, 3)])
+  expect taken_down(layout) == built(2, ledge)
+  expect taken_down(built(2, ledge)) == built(2, ledge)
+}
+
+test "it comes down if they have another way, even a longer one" {
+  layout = built(0, """
+    aa.^..
+    .a#|.o
+    .aa|..
+    """)
+  expect layout.ways_out[0].size == 2
+  expect taken_down(layout).plan.stairs == [] and taken_down(layout).ways_out[0].size == 3
+}
+
+test "the stair that stays is the one in use, and not those of a longer way" {
+  layout = built(0, """
+    aa.^..
+    .a#|.o
+    .a.|..
+    .a#|.o
+    """)
+  expect taken_down(layout).plan.stairs == squares([(2, 1)])
+}
+
+test "of two stairs that would do equally well, just the later one stays" {
+  layout = built(0, """
+    aa.^.a
+    ..#|#o
+    """)
+  expect stairs_in(layout) == squares([(2, 1), (4, 1)])
+  expect taken_down(layout).plan.stairs == squares([(4, 1)])
+}
