@@ -7,6 +7,8 @@
 
 Counting such a stair as in use would be simpler, and t would then never lengthen a climb.
 
+**Should the list stop forecasting a held stair just after t?** In that ticket's second case, the Muslins' noise is to read 1. It is 1, and the score is 16, but a stair is still held over the square that t cleared. By rule 9 the list shows the 2 that building it again would give, and reads 1 once the stair is moved off or put away.
+
 ## Rules that must always hold
 1. Rooms never overlap, and never poke out of the boot or sit on a stair.
 2. Every family in the boot can get outside without going through anyone's home.

@@ -38,9 +38,14 @@ pub type App {
   }
 
   // Nothing but a move or an undo changes the game, or what there is to undo.
-  claim every method except [build, send_away, undo, advance_to, switch_to] {
-    identical(@game, old @game) and identical(@past, old @past)
-  }
+  claim every method except [
+    build,
+    send_away,
+    take_down_spare_stairs,
+    undo,
+    advance_to,
+    switch_to,
+  ] { identical(@game, old @game) and identical(@past, old @past) }
 
   // Nor does anything else that's done while picking disturb what was held for the newcomers.
   claim every method except [build, send_away, undo, advance_to, switch_to] {
@@ -237,6 +242,14 @@ pub fn App.send_away(edit self) {
   var next = copy @game
   next.send_away()
   @advance_to(next)
+}
+
+pub fn App.take_down_spare_stairs(edit self) {
+  require @picked is none, not @game.is_over()
+
+  var next = copy @game
+  next.take_down_spare_stairs()
+  if next.layout.plan != @game.layout.plan { @advance_to(next) }
 }
 
 // Whether this is one move on from `before`, as far as undo is concerned.

@@ -88,6 +88,7 @@ fn handle_building_keys(edit app: App) {
   if ui.is_pressed(:char('s')) { app.toggle_stair() }
   if is_either_pressed(:enter, ' ') { app.build() }
   if ui.is_pressed(:char('x')) { app.send_away() }
+  if ui.is_pressed(:char('t')) { app.take_down_spare_stairs() }
 }
 
 fn handle_placing_keys(edit app: App) {

@@ -377,6 +377,94 @@ test "m and M do nothing with nothing to pick, or once the game is over" {
   expect screen_after("{keys}{key}u") == screen_after("{keys}u")
 }
 
+test "t takes down every stair while nobody is housed, and adds no step if there are none" {
+  expect screen_after("t") == screen_after("") and quits_after("tq")
+
+  three = "s l l "
+  expect screen_after(three).contains("Stairs 3")
+  expect missing_after("{three}t", ["Stairs 6", "> Hooper!"]) == []
+  expect message_after("{three}t") == "A stair fits here."
+  expect screen_after("{three}tu") == screen_after(three)
+}
+
+test "t takes the stair from the Muslins' roof, and leaves the one at their door" {
+  housed = "xxxx sllj hk "
+  expect missing_after(housed, ["Score 11", "Stairs 4"]) == []
+  expect missing_after("{housed}t", ["Score 16", "Stairs 5", "Removals 3", "> Aglet"]) == []
+
+  // A stair is still held over their roof, so the list forecasts it until it's moved or put away.
+  expect message_after("{housed}t") == "A stair fits here: -5. The Muslins would lose their quiet."
+  expect screen_after("{housed}t").contains("Muslin     1     2✗   10")
+  expect screen_after("{housed}t" + each("s", "k")).contains("Muslin     1     1✓   10")
+
+  expect screen_after("{housed}t") == screen_after("{housed}MM ")
+  expect screen_after("{housed}tt") == screen_after("{housed}t")
+  expect screen_after("{housed}ttu") == screen_after(housed)
+}
+
+test "t leaves the five stairs that the Hoopers climb, and takes a sixth in the corner" {
+  expect missing_after("{over_cuff} ", ["16✗", "Stairs 1"]) == []
+  expect screen_after("{over_cuff} t") == screen_after("{over_cuff} ")
+  expect screen_after("{over_cuff} shhh ").contains("Stairs 0")
+  expect screen_after("{over_cuff} shhh t") == screen_after("{over_cuff} shhh")
+}
+
+test "t leaves a stair that's on either of two equally short ways" {
+  tied = "{over_cuff} sljjjjjjjj "
+  expect missing_after(tied, ["16✗", "Stairs 0"]) == []
+  expect screen_after("{tied}t") == screen_after(tied)
+}
+
+test "t takes the stairs that a moved home left behind, and u leaves it moved" {
+  moved = "{over_cuff} mrrjjjjjjjlllll "
+  expect missing_after(moved, ["Stairs 1", "Score 21", "Removals 2"]) == []
+  expect missing_after("{moved}t", ["Stairs 6", "Score 21", "Removals 2"]) == []
+  expect screen_after("{moved}tu") == screen_after(moved)
+}
+
+test "t takes the stairs of a longer way out" {
+  both_ways = "rlkkkkk slljj j j j j "
+  expect missing_after(both_ways, ["Hooper!    2✗    0     3✓", "Stairs 1"]) == []
+  expect missing_after("{both_ways}t", ["Hooper!    2✗    0     3✓", "Stairs 6"]) == []
+}
+
+test "t does nothing while picking, in the help or at the question, and keeps what's held" {
+  holding = " skkk 2rll"
+  expect screen_after("{holding}mt") == screen_after("{holding}m")
+  expect screen_after("{holding}Mt") == screen_after("{holding}M")
+
+  back = "{holding}mt\x1b?t\rqt"
+  expect screen_after(back) == screen_after(holding) and screen_after(back).contains("Stairs 5")
+  expect screen_after("{back}t") == screen_after(" skkk2rll")
+}
+
+test "t does nothing once the game is over" {
+  ended = "s {"x".repeat(11)}" + each("", "\t")
+  expect screen_after(ended).contains("Stairs 5")
+  expect screen_after("{ended}t") == screen_after(ended)
+  expect screen_after("{ended}tu") == screen_after("{ended}u")
+}
+
+test "a room that's only held doesn't keep the stairs that it would need" {
+  expect screen_after("{over_cuff}t").contains("Stairs 6")
+  expect message_after("{over_cuff}t").contains("no way out")
+}
+
+test "t leaves a stair whose top is the Hoopers' only way out, and takes the others" {
+  ledge = "sllkkkk 1hhk "
+  expect missing_after(ledge, ["Stairs 5", "> Welt"]) == []
+  expect screen_after("{ledge}t") == screen_after(ledge)
+  expect screen_after("{ledge}tu") == screen_after("{ledge}u")
+  expect screen_after("{ledge}sjjjj t") == screen_after("{ledge}sjjjj")
+}
+
+test "fits nowhere goes when t takes something down, and not otherwise" {
+  crowded = "3f ".repeat(10) + "f"
+  expect message_after("{crowded}t").contains("fits nowhere")
+  expect message_after("skkkkkkkk {crowded}").contains("fits nowhere")
+  expect not message_after("skkkkkkkk {crowded}t").contains("fits nowhere")
+}
+
 test "the key line has only the keys that work" {
   expect key_line_after("")
     == "←↓↑→  123  r turn  f find  s stair  Enter build  m pick  x away  u undo  ? help"
@@ -390,7 +478,7 @@ test "the key line has only the keys that work" {
 
 const key_runs: List<Text> = [
   "f ", "2f ", "3f ", "s ", " ", "xxx", "r", "u", "n", "\t", "?", "hhhh", "jjj", "kkk", "llll",
-  "m", "M", "mf ", "M ", "\x1b",
+  "m", "M", "mf ", "M ", "\x1b", "t",
 ]
 
 test "no run of keys breaks the game, and undo leads all the way back" (
