@@ -47,16 +47,17 @@ const sections: List<(Text, Text)> = [
       m picks each home in turn, then each stair, and M goes the other
       way. Escape or u goes back. Place a picked home like a new room, and
       Enter moves it, for one of your {removal_supply} removals. Enter takes a picked
-      stair down, back to your supply, and uses no removal. Neither takes
+      stair down, and t every spare stair (on nobody's shortest way out).
+      They go back to your supply, and use no removal. No change takes
       a family's turn or may shut anyone in, and each can be undone.
       """,
   ),
   (
     "Keys",
     """
-      arrows, hjkl move    r turn the room    x send them away   u undo
-      1, 2, 3      choose  f find it a place  m pick the next    q quit
-      Enter, Space build   s stair or room    M pick the previous
+      arrows, hjkl move    r turn the room    x send them away     u undo
+      1, 2, 3      choose  f find it a place  m pick the next      q quit
+      Enter, Space build   s stair or room    M pick the previous  t tidy
       """,
   ),
 ]

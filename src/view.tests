@@ -141,6 +141,11 @@ test "? shows the rules, and no key builds behind them" {
   expect screen_after("?xlu" + each("?", " ", "\r")) == screen_after("")
 }
 
+test "the help explains t, and leaves the bottom line to its key" {
+  expect missing_after("?", ["t every spare stair (on nobody's shortest way out)", "t tidy"]) == []
+  expect key_line_after("?") == "Enter play"
+}
+
 test "the rules on the screen have the README's numbers" {
   expect screen_after("?").contains(
     each(
