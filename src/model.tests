@@ -183,6 +183,49 @@ pub fn Model.without_stair(self, at: Int) -> Model? {
   if @order.any(family => next.is_shut_in(family)) { none } else { next }
 }
 
+// Follows every way out that's as short as its family's climb, a step at a time.
+fn Model.trodden_spots(self) -> List<Int> {
+  walks = @distances(true)
+  var trodden = List<Int>(), to_visit = List<Int>()
+  for family in @order {
+    home = @comfort(family) else continue
+    doorsteps = @spots_of(:home(family)).flat_map(at => [at - 1, at + 1])
+    to_visit += doorsteps.filter(at => walks[at] == home.climb)
+  }
+
+  while to_visit.pop() is some(at) {
+    if trodden.has(at) { continue }
+    trodden.push(at)
+    for direction in directions {
+      next = at + direction
+      if @is_joined(at, next) and walks[next] == walks[at] - 1 { to_visit.push(next) }
+    }
+  }
+
+  trodden
+}
+
+pub fn Model.spare_stairs(self) -> List<Int> {
+  trodden = @trodden_spots()
+  @spots_of(:stair).filter(at => not trodden.has(at))
+}
+
+pub fn Model.without_spare_stairs(self) -> Model {
+  spare = @spare_stairs()
+  cleared = @with_any(:nothing_built, spare)
+  if not @order.any(family => cleared.is_shut_in(family)) { return cleared }
+
+  // This is where the notes depart from the ticket.
+  trodden = @trodden_spots()
+  underfoot = spare.filter(at => trodden.has(at - width))
+  var next = cleared.with_any(:stair, underfoot)
+  for at in underfoot {
+    if next.without_stair(at) is some(fewer) { next = fewer }
+  }
+
+  next
+}
+
 pub type Pick = home(Family) | stair(at: Int)
 
 // What m goes through, in order.

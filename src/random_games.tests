@@ -3,10 +3,15 @@ import random
 import ./app { App }
 import ./model { Model, spot }
 
-type Move = room | stair | send_away | undo | removal | take_down
+type Move = room | stair | send_away | undo | removal | take_down | tidy
 
 // What a game got up to, so that the test can tell whether it tried enough.
-data Record { most_housed: Int = 0, played_on_after: List<Move> = [] }
+data Record {
+  most_housed: Int = 0,
+  played_on_after: List<Move> = [],
+  // What t was pressed on.
+  tidied: List<Model> = [],
+}
 
 // Most random rooms are refused, so they're tried far more often than the other moves.
 table move_for(roll: Int) -> Move {
@@ -21,6 +26,13 @@ table rearranging_move_for(roll: Int) -> Move {
   17..=18 => :undo
   19..=50 => :removal
   else    => move_for(roll)
+}
+
+// Stairs are built often here, so that some are in use by the time that t is pressed.
+table tidying_move_for(roll: Int) -> Move {
+  51..=58  => :tidy
+  59..=120 => :stair
+  else     => rearranging_move_for(roll)
 }
 
 fn hold_anywhere(edit app: App, edit rng: random.Rng) {
@@ -42,6 +54,7 @@ fn play(edit app: App, edit rng: random.Rng, model: Model, move: Move) -> Model?
   }
 
   if move is :removal | :take_down { return rearrange(edit app, edit rng, model, move) }
+  if move is :tidy { return tidy(edit app, model) }
 
   // Every other game sticks to small rooms, so that more families fit.
   app.choose(if app.game.seed % 2 == 0 { 0 } else { rng.below(3) })
@@ -79,6 +92,15 @@ fn rearrange(edit app: App, edit rng: random.Rng, model: Model, move: Move) -> M
   if next == some(model) { none } else { next }
 }
 
+// Takes down the spare stairs. Returns none if that changes nothing.
+fn tidy(edit app: App, model: Model) -> Model? {
+  held = copy app.hand
+  app.take_down_spare_stairs()
+  expect app.hand == held
+  next = model.without_spare_stairs()
+  if next == model { none } else { next }
+}
+
 fn play_against_model(seed: u32, move_of: fn(Int) -> Move) -> Record {
   var app = App.new(seed), rng = random.stream(seed, 1), record = Record {}
   var model = Model.new(app.game.arrivals.map(arrival => arrival.family))
@@ -86,13 +108,17 @@ fn play_against_model(seed: u32, move_of: fn(Int) -> Move) -> Record {
   random_moves = List.filled_by(1500, _ => move_of(rng.below(600)))
 
   // Each game is then played out, and undone from the final score to beyond its start.
-  for at, move in random_moves + List.filled(11, Move.send_away) + List.filled(50, Move.undo) {
+  moves = random_moves + List.filled(11, Move.send_away)
+  for at, move in moves + List.filled(moves.size + 1, Move.undo) {
     before = copy app.game
+    if move is :tidy and not model.is_over() { record.tidied.push(model) }
     if move is :undo {
       app.undo()
       if past.pop() is some((earlier, undone)) {
         if at < random_moves.size { record.played_on_after.push(undone) }
         model = earlier
+      } else if at >= moves.size {
+        break
       }
     } else if model.is_over() {
       continue
@@ -142,4 +168,17 @@ test "so do random games in which homes are moved and stairs are taken down" {
   for move in [Move.removal, :take_down] {
     expect records.count(record => record.played_on_after.has(move)) >= 10
   }
+}
+
+test "and so do random games in which the spare stairs are taken down" {
+  set_time_limit(120s)
+  records = List.filled_by(30, seed => play_against_model(u32(seed), tidying_move_for))
+  expect records.count(record => record.played_on_after.has(:tidy)) >= 10
+
+  // Some stairs have to stay because they're in use, and some spare ones because they're needed.
+  boots = records.flat_map(record => record.tidied)
+  expect boots.count(boot => boot.spare_stairs() != boot.spots_of(:stair)) >= 100
+  expect boots.count(
+    boot => boot.spare_stairs().any(at => boot.without_spare_stairs().things[at] is :stair)
+  ) >= 3
 }

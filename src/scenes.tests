@@ -161,6 +161,8 @@ fn Player.follow(edit self, key: Str) {
     @built = earlier
   } else if key == "x" {
     @advance_to(@built.without_newcomers())
+  } else if key == "t" and @built.without_spare_stairs() != @built {
+    @advance_to(@built.without_spare_stairs())
   }
 }
 
@@ -247,6 +249,7 @@ pub const games: List<Script> = [
     picking: ["m", "j", "hhjjjjjj", "f", " ", "m", "2f", " ", "m", "3f", " ", "m"],
   },
   Script { seed: 7, picking: ["x", "f", " ", "m"] },
+  Script { seed: 1, opening: shortcut, picking: ["m", "t", "u", "t", "t", "u", "s", "t"] },
 ]
 
 // Plays a game to its final score, and then looks at the boot.

@@ -39,11 +39,15 @@ fn main() {
   wait_for(terminal, edit screen, "Final score 190")
 
   // In the fullest boot that has a turn left, pick both kinds of thing and come back by Escape.
+  // Then build a spare stair, and take it down with t.
   for (keys, text) in [
     ("um", "The Hoopers live here now."),
     ("\x1b", "The Inkles  want"),
     ("M", "╠══╣"),
     ("\x1b", "x away"),
+    ("slllll\r", "Stairs 4"),
+    ("t", "Stairs 5"),
+    ("hhhhhs", "s stair"),
   ] {
     terminal.add(keys.bytes)
     wait_for(terminal, edit screen, text)
