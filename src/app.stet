@@ -246,6 +246,12 @@ pub fn App.send_away(edit self) {
 
 pub fn App.take_down_spare_stairs(edit self) {
   require @picked is none, not @game.is_over()
+  claim @game.has_tidied(old @game)
+  claim if @game.layout.stairs_left() > (old @game).layout.stairs_left() {
+    @remembers(old self)
+  } else {
+    identical(self, old self)
+  }
 
   var next = copy @game
   next.take_down_spare_stairs()

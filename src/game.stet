@@ -151,6 +151,12 @@ pub spec fn Game.has_taken_down(self, before: Game, square: Square) -> Bool {
     and identical(self, Game { ..before, layout: @layout })
 }
 
+// Whether this is `before` with its spare stairs gone, and nothing else changed.
+pub spec fn Game.has_tidied(self, before: Game) -> Bool {
+  spare.is_tidied(@layout.plan, before.layout.plan)
+    and identical(self, Game { ..before, layout: @layout })
+}
+
 // Whether this is `before` with the next family at the door, and nothing else changed.
 pub spec fn Game.has_sent_away(self, before: Game) -> Bool {
   not before.is_over() and identical(self, Game { ..before, turn: before.turn + 1 })
@@ -204,7 +210,12 @@ pub fn Game.take_down(edit self, square: Square) {
   @layout = @layout.without_stair(square)
 }
 
-pub fn Game.take_down_spare_stairs(edit self) { @layout = spare.taken_down(@layout) }
+pub fn Game.take_down_spare_stairs(edit self) {
+  claim @has_tidied(old self)
+  claim @layout.plan == (old @layout).plan or @layout.stairs_left() > (old @layout).stairs_left()
+
+  @layout = spare.taken_down(@layout)
+}
 
 pub fn Game.send_away(edit self) {
   require not @is_over()

@@ -89,6 +89,18 @@ pub spec fn Plan.is_shortest_way_out(self, room: [Square], route: [Square]) -> B
   }
 }
 
+// Whether any of the room's shortest ways out passes through this square.
+pub spec fn Plan.is_on_way_out(self, room: [Square], square: Square) -> Bool {
+  any route: [Square] { @is_shortest_way_out(room, route) and route.has(square) }
+}
+
+// A walk that ends beside the room.
+pub spec fn Plan.leads_to(self, room: [Square], route: [Square]) -> Bool {
+  route.size > 0
+    and (any square in room { boot.is_beside(square, route[route.size - 1]) })
+    and every i in 1..route.size { @can_step(route[i - 1], route[i]) }
+}
+
 // Returns each room's shortest way out, which is empty if the room is shut in.
 pub fn Plan.ways_out(self) -> List<Route> {
   claim result.size == @rooms.size
@@ -137,12 +149,24 @@ pub fn Plan.shortest_walks(self) -> List<Route> {
 // Returns the shortest walk from each square to one that's beside the room, which is empty if there
 // isn't one.
 pub fn Plan.shortest_walks_to(self, room: [Square]) -> List<Route> {
+  claim result.size == square_count
+  claim every start, walk in result {
+    walk.is_empty() or (walk[0] == start and @leads_to(room, walk))
+  }
+
+  claim every other: [Square] {
+    if @leads_to(room, other) { 0 < result[other[0]].size <= other.size }
+  }
+
   is_goal = List.filled_by(square_count, near => room.any(square => boot.is_beside(square, near)))
   Maze { ..@walkways(), is_goal }.shortest_routes()
 }
 
 fn Plan.walkways(self) -> Maze {
   claim every route: [Square] { result.leads_to_goal(route) == @leads_outside(route) }
+  claim every from: Square {
+    every to: Square { result.steps[from].has(to) == @can_step(from, to) }
+  }
 
   Maze {
     is_goal: List.filled_by(
