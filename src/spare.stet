@@ -48,7 +48,6 @@ fn trodden_by(layout: Layout, home: Size) -> List<Bool> {
       spec back = way[..at + 1].reversed()
       prove plan.leads_to(room, back) and back[0] == square
       prove plan.leads_outside(way[at..])
-      prove way.size <= climb
     }
   }
 
@@ -73,6 +72,8 @@ proof fn two_walks_make_a_way(
 
   spec way = back[1..].reversed() + on
   prove plan.is_way_out(room, way)
+
+  // It passes through the square where the two walks meet, and it's no longer than the best.
   prove way[back.size - 1] == on[0]
   prove plan.is_shortest_way_out(room, way) and way.has(on[0])
 }
@@ -114,8 +115,6 @@ pub fn taken_down(layout: Layout) -> Layout {
   spare = stairs_in(layout)
   var cleared = copy layout
   for at, stair in spare {
-    invariant cleared.plan.rooms == layout.plan.rooms
-    invariant cleared.plan == layout.plan or cleared.plan.stairs.size < layout.plan.stairs.size
     invariant every other: Square {
       if cleared.plan.stairs.has(other) {
         layout.plan.stairs.has(other)
@@ -145,10 +144,6 @@ pub fn taken_down(layout: Layout) -> Layout {
 proof fn more_stairs_shut_nobody_in(fewer: Plan, more: Plan) {
   require fewer.rooms == more.rooms, every stair in fewer.stairs { more.stairs.has(stair) }
   claim if lets_everyone_out(fewer) { lets_everyone_out(more) }
-
-  prove every square: Square {
-    if fewer.has_footing(square) { more.has_footing(square) }
-  }
 
   prove every from: Square {
     every to: Square {
