@@ -463,6 +463,40 @@ test "t leaves a stair whose top is the Hoopers' only way out, and takes the oth
   expect screen_after("{ledge}sjjjj t") == screen_after("{ledge}sjjjj")
 }
 
+// The Hoopers' shortest way out crosses the top of a stair, and they have a longer one without it.
+const over_stair = "sllkkkk 3rhk "
+
+test "t leaves a stair whose top gives the Hoopers their short climb" {
+  expect missing_after("{over_stair}t", ["Stairs 5", "Score 20", "4✓"]) == []
+  expect screen_after("{over_stair}t") == screen_after(over_stair)
+  expect missing_after("{over_stair}tu", ["Stairs 5", "Score 0", "> Hooper!"]) == []
+}
+
+test "t takes just the stair on the Hoopers' other side" {
+  both_sides = "{over_stair}sh "
+  expect screen_after(both_sides).contains("Stairs 4")
+  expect missing_after("{both_sides}t", ["Stairs 5", "Score 20", "4✓"]) == []
+  expect screen_after("{both_sides}t") == screen_after("{over_stair}sh")
+  expect screen_after("{both_sides}tu") == screen_after(both_sides)
+}
+
+test "t leaves four stairs that equally short ways use between them, however often it's pressed" {
+  tied = "slllkkk lk jj lk 3rl "
+  expect missing_after(tied, ["Stairs 2", "Score 20", "7✗"]) == []
+  expect screen_after(tied + each("t", "tt", "ttt")) == screen_after(tied)
+}
+
+test "t takes a stair that's only under a lace or another stair" {
+  under_lace = "rlkkkk sllj "
+  expect screen_after(under_lace).contains("Stairs 5")
+  expect missing_after("{under_lace}t", ["Stairs 6", "Score 16", "4✓"]) == []
+
+  stacked = "{over_stair}sl "
+  expect screen_after(stacked).contains("Stairs 4")
+  expect missing_after("{stacked}t", ["Stairs 5", "Score 20", "4✓"]) == []
+  expect screen_after("{stacked}t") == screen_after("{stacked}M ")
+}
+
 test "fits nowhere goes when t takes something down, and not otherwise" {
   crowded = "3f ".repeat(10) + "f"
   expect message_after("{crowded}t").contains("fits nowhere")
