@@ -214,6 +214,10 @@ pub fn Game.take_down_spare_stairs(edit self) {
   claim @has_tidied(old self)
   claim @layout.plan == (old @layout).plan or @layout.stairs_left() > (old @layout).stairs_left()
 
+  // Whichever stairs count as spare, nobody is the worse for losing them.
+  claim every home, way in @layout.ways_out { way.size == (old @layout).ways_out[home].size }
+  claim @score() >= (old self).score()
+
   @layout = spare.taken_down(@layout)
 }
 

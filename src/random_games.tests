@@ -92,11 +92,22 @@ fn rearrange(edit app: App, edit rng: random.Rng, model: Model, move: Move) -> M
   if next == some(model) { none } else { next }
 }
 
+fn climbs(app: App) -> List<Size?> {
+  app.game.households().map(household => household.home?.climb)
+}
+
 // Takes down the spare stairs. Returns none if that changes nothing.
 fn tidy(edit app: App, model: Model) -> Model? {
-  held = copy app.hand
+  before = copy app
   app.take_down_spare_stairs()
-  expect app.hand == held
+  expect app.hand == before.hand
+
+  // Whatever the model makes of it, t does no harm, and leaves nothing for a second t.
+  expect climbs(app) == climbs(before) and app.game.score() >= before.game.score()
+  once = copy app
+  app.take_down_spare_stairs()
+  expect app == once
+
   next = model.without_spare_stairs()
   if next == model { none } else { next }
 }

@@ -157,3 +157,7 @@ proof fn more_stairs_shut_nobody_in(fewer: Plan, more: Plan) {
     }
   }
 }
+
+pub proof fn a_second_time_takes_nothing(layout: Layout) {
+  claim taken_down(taken_down(layout)).plan == taken_down(layout).plan
+}
