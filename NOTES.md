@@ -1,12 +1,6 @@
 # Notes
 
 ## Open questions
-**Should a stair that a family walks on top of count as spare?** The ticket for t calls a stair spare when no shortest way out passes through its square, and a way over the top of one passes through the square above. So for now it's spare, with these results:
-- If the family has another way out, t takes the stair down, even if their climb gets longer and costs them a wish.
-- If they'd be shut in, rule 2 outranks the ticket. That stair stays, with no message, and the other spare stairs still come down.
-
-Counting such a stair as in use would be simpler, and t would then never lengthen a climb.
-
 **Should the list stop forecasting a held stair just after t?** In that ticket's second case, the Muslins' noise is to read 1. It is 1, and the score is 16, but a stair is still held over the square that t cleared. By rule 9 the list shows the 2 that building it again would give, and reads 1 once the stair is moved off or put away.
 
 ## Rules that must always hold
@@ -25,9 +19,11 @@ Counting such a stair as in use would be simpler, and t would then never lengthe
 13. No game holds more than three removals.
 14. Taking a picked stair down is refused exactly when someone would be left with no way out.
 15. However I come back from picking, I hold what I held before, where it was and turned as it was.
-16. t takes down no stair that any family's shortest way out passes through, counting all that are equally short. It takes down every other stair, except where that would break rule 2.
+16. t takes down exactly the stairs that aren't in use. One is in use when any of a housed family's shortest ways out passes through its square, or through the square right above if that has no lace or stair of its own.
 17. t changes no room, and neither who is housed, whose turn it is, my removals, nor what I'm holding.
 18. After a t that took something down, one u puts back every stair that it took. A t that takes nothing down changes nothing, and adds no step to undo.
+19. t never changes anyone's climb, and never lowers the score.
+20. A second t, straight after the first, changes nothing.
 
 ## Other rules
 - No room is refused for the daylight that it takes. A light of 1 is a share, and a lost wish costs its points.
@@ -46,7 +42,6 @@ Counting such a stair as in use would be simpler, and t would then never lengthe
 - On just the squares that it already has, a picked home's line reads "The Hoopers live here now." f stops there as at any allowed place, so a home's own shape never fits nowhere.
 - A refusal names the first to arrive of those who'd be shut in. A family that's being moved comes after its neighbors, as a newcomer does.
 - While a stair is picked, the card and the list's > stay with the newcomers, and no shape is marked. A stair that can't come down is red.
-- Where t can't take every spare stair without shutting someone in, it first takes those that no shortest way out walks on top of. It then takes the rest from the top left, and leaves each one that someone needs by then.
 - A t that takes something down clears "fits nowhere", as any other change does.
 - While something is picked, the key line shows only keys that work, so it leaves out Enter when that's refused. The newcomers' key line always shows m and x.
 - "Fits nowhere" suggests m to newcomers when there's something to pick, and never a key that does nothing. It's still showing if I pick something and come back without a change.

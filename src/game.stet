@@ -218,7 +218,27 @@ pub fn Game.take_down_spare_stairs(edit self) {
   claim every home, way in @layout.ways_out { way.size == (old @layout).ways_out[home].size }
   claim @score() >= (old self).score()
 
+  spec before = self
   @layout = spare.taken_down(@layout)
+  proof lost_stairs_cost_no_points(self, before)
+}
+
+proof fn lost_stairs_cost_no_points(after: Game, before: Game) {
+  require comfort.has_only_lost_stairs(after.layout, before.layout)
+  require identical(after, Game { ..before, layout: after.layout })
+  claim after.score() >= before.score()
+
+  spec later = after.households()
+  spec earlier = before.households()
+  prove every i, household in earlier { later[i].earnings() >= household.earnings() } by {
+    if before.residents.find(household.family) is some(room)
+        and later[i].home is some(now)
+        and household.home is some(was) {
+      comfort.lost_stairs_only_lessen_noise(
+        after.layout, before.layout, before.residents, room, now, was,
+      )
+    }
+  }
 }
 
 pub fn Game.send_away(edit self) {

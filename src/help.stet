@@ -44,12 +44,12 @@ const sections: List<(Text, Text)> = [
   (
     "Changes",
     """
-      m picks each home in turn, then each stair, and M goes the other
-      way. Escape or u goes back. Place a picked home like a new room, and
-      Enter moves it, for one of your {removal_supply} removals. Enter takes a picked
-      stair down, and t every spare stair (on nobody's shortest way out).
-      They go back to your supply, and use no removal. No change takes
-      a family's turn or may shut anyone in, and each can be undone.
+      m picks each home in turn, then each stair, and M goes the other way.
+      Escape or u goes back. Place a picked home like a new room, and Enter
+      moves it, for one of your {removal_supply} removals. Enter takes down a picked stair
+      and t every spare stair: one that no shortest way out passes through
+      or stands on top of. They go back to your supply, and use no removal.
+      No change takes a turn or may shut anyone in, and each can be undone.
       """,
   ),
   (

@@ -174,6 +174,15 @@ pub fn Layout.without_stair(self, square: Square) -> Layout {
   Layout { plan, ways_out }
 }
 
+// This can't be refused, since the caller has to prove that nobody needs these stairs.
+pub fn Layout.without_stairs(self, squares: [Square]) -> Layout {
+  proved require lets_everyone_out(@plan.without_stairs(squares))
+  claim result.plan == @plan.without_stairs(squares)
+
+  plan = @plan.without_stairs(squares)
+  Layout { plan, ways_out: plan.ways_out() }
+}
+
 // The harm that the rules are there to prevent, stated without them: a family's way out is an
 // unbroken line of squares in the boot, and none of them belongs to any home.
 pub proof fn nobody_walks_through_a_home(layout: Layout, family: Size, at: Size) {

@@ -184,7 +184,7 @@ pub fn Model.without_stair(self, at: Int) -> Model? {
 }
 
 // Follows every way out that's as short as its family's climb, a step at a time.
-fn Model.trodden_spots(self) -> List<Int> {
+pub fn Model.trodden_spots(self) -> List<Int> {
   walks = @distances(true)
   var trodden = List<Int>(), to_visit = List<Int>()
   for family in @order {
@@ -205,26 +205,17 @@ fn Model.trodden_spots(self) -> List<Int> {
   trodden
 }
 
+// The spots that a shortest way out stands on the top of, having no lace or stair to hold.
+pub fn Model.spots_underfoot(self) -> List<Int> {
+  @trodden_spots().filter(at => not @can_climb(at)).map(at => at + width)
+}
+
 pub fn Model.spare_stairs(self) -> List<Int> {
-  trodden = @trodden_spots()
-  @spots_of(:stair).filter(at => not trodden.has(at))
+  in_use = @trodden_spots() + @spots_underfoot()
+  @spots_of(:stair).filter(at => not in_use.has(at))
 }
 
-pub fn Model.without_spare_stairs(self) -> Model {
-  spare = @spare_stairs()
-  cleared = @with_any(:nothing_built, spare)
-  if not @order.any(family => cleared.is_shut_in(family)) { return cleared }
-
-  // This is where the notes depart from the ticket.
-  trodden = @trodden_spots()
-  underfoot = spare.filter(at => trodden.has(at - width))
-  var next = cleared.with_any(:stair, underfoot)
-  for at in underfoot {
-    if next.without_stair(at) is some(fewer) { next = fewer }
-  }
-
-  next
-}
+pub fn Model.without_spare_stairs(self) -> Model { @with_any(:nothing_built, @spare_stairs()) }
 
 pub type Pick = home(Family) | stair(at: Int)
 

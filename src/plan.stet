@@ -35,6 +35,12 @@ pub fn Plan.without_stair(self, square: Square) -> Plan {
   next
 }
 
+pub fn Plan.without_stairs(self, squares: [Square]) -> Plan {
+  var next = copy self
+  next.stairs.retain(stair => not squares.has(stair))
+  next
+}
+
 // Whether a square is inside the boot, and isn't part of anyone's home.
 pub fn Plan.is_open(self, square: Square) -> Bool {
   boot.feature(square).is_inside and not @rooms.any(room => room.has(square))

@@ -186,10 +186,11 @@ test "and so do random games in which the spare stairs are taken down" {
   records = List.filled_by(30, seed => play_against_model(u32(seed), tidying_move_for))
   expect records.count(record => record.played_on_after.has(:tidy)) >= 10
 
-  // Some stairs have to stay because they're in use, and some spare ones because they're needed.
+  // Some stairs have to stay because they're in use, and some of those only for their tops.
   boots = records.flat_map(record => record.tidied)
   expect boots.count(boot => boot.spare_stairs() != boot.spots_of(:stair)) >= 100
   expect boots.count(
-    boot => boot.spare_stairs().any(at => boot.without_spare_stairs().things[at] is :stair)
+    boot => boot.spots_underfoot()
+      .any(at => boot.things[at] is :stair and not boot.trodden_spots().has(at))
   ) >= 3
 }

@@ -1,7 +1,8 @@
-// The stairs that are on nobody's shortest way out.
+// The stairs that nobody's shortest way out uses.
 import ./boot { Square, square_count }
-import ./layout { Layout, lets_everyone_out }
-import ./plan { Plan }
+import ./comfort { has_only_lost_stairs }
+import ./layout { Layout }
+import ./plan { Plan, Room }
 
 pub spec fn is_trodden(plan: Plan, square: Square) -> Bool {
   any room in plan.rooms { plan.is_on_way_out(room, square) }
@@ -78,86 +79,103 @@ proof fn two_walks_make_a_way(
   prove plan.is_shortest_way_out(room, way) and way.has(on[0])
 }
 
-// Lists the spare stairs from the top left. Those that a way out crosses the top of come last, so
-// that if some have to stay, it's the ones in use and not those of a longer way round.
+// Whether a shortest way out passes through this stair's square, or stands on its top. A way that
+// has a lace or a stair of its own in the square above holds on to that instead.
+pub spec fn is_in_use(plan: Plan, stair: Square) -> Bool {
+  is_trodden(plan, stair) or any above: Square {
+    boot.is_just_above(above, stair) and is_trodden(plan, above) and not plan.is_ladder(above)
+  }
+}
+
 fn stairs_in(layout: Layout) -> List<Square> {
   claim every stair: Square {
-    result.has(stair) == (layout.plan.stairs.has(stair) and not is_trodden(layout.plan, stair))
+    result.has(stair) == (layout.plan.stairs.has(stair) and not is_in_use(layout.plan, stair))
   }
 
   trodden = trodden_squares(layout)
-  layout.plan.stairs.filter(stair => not trodden[stair]).sorted_by(stair => {
-    above = Square.of(stair - boot.columns)
-    (above is some(square) and trodden[square], stair)
+  layout.plan.stairs.filter(stair => {
+    is_stood_on = Square.of(stair - boot.columns) is some(above)
+      and trodden[above]
+      and not layout.plan.is_ladder(above)
+    not trodden[stair] and not is_stood_on
   })
 }
 
-// Whether this is `before` with no stair added, and no stair gone that's on a shortest way out.
-// Any other stair is only left if someone would be shut in without it.
+// Whether this is `before` with just the stairs that were in use.
 pub spec fn is_tidied(after: Plan, before: Plan) -> Bool {
   after.rooms == before.rooms and every stair: Square {
-    if not before.stairs.has(stair) {
-      not after.stairs.has(stair)
-    } else if is_trodden(before, stair) {
-      after.stairs.has(stair)
-    } else {
-      not after.stairs.has(stair) or not lets_everyone_out(after.without_stair(stair))
+    after.stairs.has(stair) == (before.stairs.has(stair) and is_in_use(before, stair))
+  }
+}
+
+spec fn has_same_ways_out(after: Plan, before: Plan) -> Bool {
+  every room in before.rooms {
+    every way: [Square] {
+      after.is_shortest_way_out(room, way) == before.is_shortest_way_out(room, way)
     }
   }
 }
 
-// Takes down every spare stair, unless someone would be shut in. That can happen because a way
-// out may cross the top of a stair without passing through its square.
 pub fn taken_down(layout: Layout) -> Layout {
-  claim is_tidied(result.plan, layout.plan)
+  claim is_tidied(result.plan, layout.plan) and has_same_ways_out(result.plan, layout.plan)
+  claim has_only_lost_stairs(result, layout)
   claim result.plan == layout.plan or result.plan.stairs.size < layout.plan.stairs.size
+  claim if every stair in layout.plan.stairs { is_in_use(layout.plan, stair) } {
+    result.plan == layout.plan
+  }
 
   spare = stairs_in(layout)
-  var cleared = copy layout
-  for at, stair in spare {
-    invariant every other: Square {
-      if cleared.plan.stairs.has(other) {
-        layout.plan.stairs.has(other)
-      } else {
-        spare.has(other) or not layout.plan.stairs.has(other)
-      }
-    }
-
-    invariant every tried in spare[..at] {
-      not cleared.plan.stairs.has(tried) or not lets_everyone_out(cleared.plan.without_stair(tried))
-    }
-
-    spec before = cleared.plan
-    cleared = cleared.without_stair(stair) catch _ { continue }
-    prove every other: Square {
-      if lets_everyone_out(cleared.plan.without_stair(other)) {
-        lets_everyone_out(before.without_stair(other))
-      }
-    } by {
-      more_stairs_shut_nobody_in(cleared.plan.without_stair(other), before.without_stair(other))
-    }
-  }
-
-  cleared
+  proof ways_out_stay_the_same(layout.plan.without_stairs(spare), layout)
+  layout.without_stairs(spare)
 }
 
-proof fn more_stairs_shut_nobody_in(fewer: Plan, more: Plan) {
+proof fn ways_out_stay_the_same(after: Plan, layout: Layout) {
+  require is_tidied(after, layout.plan)
+  claim has_same_ways_out(after, layout.plan)
+  claim every home, room in after.rooms { after.is_shortest_way_out(room, layout.ways_out[home]) }
+
+  spec before = layout.plan
+  prove every room in before.rooms {
+    every way: [Square] {
+      if before.is_shortest_way_out(room, way) { after.is_way_out(room, way) }
+    }
+  } by {
+    if before.is_shortest_way_out(room, way) { no_shortest_way_is_lost(after, before, room, way) }
+  }
+
+  no_way_is_gained(after, before)
+  prove every home, room in before.rooms { after.is_shortest_way_out(room, layout.ways_out[home]) }
+}
+
+proof fn no_shortest_way_is_lost(after: Plan, before: Plan, room: Room, way: [Square]) {
+  require is_tidied(after, before), before.rooms.has(room), before.is_shortest_way_out(room, way)
+  claim after.is_way_out(room, way)
+
+  prove every square in way { is_trodden(before, square) }
+  prove every square in way { after.is_ladder(square) == before.is_ladder(square) }
+  prove every square in way { after.has_footing(square) == before.has_footing(square) }
+}
+
+proof fn no_way_is_gained(fewer: Plan, more: Plan) {
   require fewer.rooms == more.rooms, every stair in fewer.stairs { more.stairs.has(stair) }
-  claim if lets_everyone_out(fewer) { lets_everyone_out(more) }
+  claim every room in fewer.rooms {
+    every route: [Square] {
+      if fewer.is_way_out(room, route) { more.is_way_out(room, route) }
+    }
+  }
 
   prove every from: Square {
     every to: Square {
       if fewer.can_step(from, to) { more.can_step(from, to) }
     }
   }
-
-  prove every room in fewer.rooms {
-    every route: [Square] {
-      if fewer.is_way_out(room, route) { more.is_way_out(room, route) }
-    }
-  }
 }
 
+// The first time leaves every shortest way out as it was, and so every stair that's left in use.
 pub proof fn a_second_time_takes_nothing(layout: Layout) {
   claim taken_down(taken_down(layout)).plan == taken_down(layout).plan
+
+  spec once = taken_down(layout).plan
+  prove every square: Square { is_trodden(once, square) == is_trodden(layout.plan, square) }
+  prove every stair in once.stairs { is_in_use(once, stair) }
 }

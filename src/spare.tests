@@ -66,21 +66,20 @@ const ledge = """
   ..#|.o
   """
 
-test "a spare stair stays if a family would be shut in without its top, and the rest come down" {
+test "a stair stays if a family would be shut in without its top, and the rest come down" {
   layout = built(2, "{ledge}\n#...#")
-  expect stairs_in(layout) == squares([(0, 4), (4, 4), (2, 3)])
+  expect stairs_in(layout) == squares([(0, 4), (4, 4)])
   expect taken_down(layout) == built(2, ledge)
   expect taken_down(built(2, ledge)) == built(2, ledge)
 }
 
-test "it comes down if they have another way, even a longer one" {
+test "it stays even if they have another, longer way" {
   layout = built(0, """
     aa.^..
     .a#|.o
     .aa|..
     """)
-  expect layout.ways_out[0].size == 2
-  expect taken_down(layout).plan.stairs == [] and taken_down(layout).ways_out[0].size == 3
+  expect layout.ways_out[0].size == 2 and taken_down(layout) == layout
 }
 
 test "the stair that stays is the one in use, and not those of a longer way" {
@@ -93,11 +92,23 @@ test "the stair that stays is the one in use, and not those of a longer way" {
   expect taken_down(layout).plan.stairs == squares([(2, 1)])
 }
 
-test "of two stairs that would do equally well, just the later one stays" {
+test "of two stairs whose tops would do equally well, both stay" {
   layout = built(0, """
     aa.^.a
     ..#|#o
     """)
-  expect stairs_in(layout) == squares([(2, 1), (4, 1)])
-  expect taken_down(layout).plan.stairs == squares([(4, 1)])
+  expect taken_down(layout) == layout
+}
+
+test "a stair is spare if the way above it has a lace or a stair of its own" {
+  layout = built(2, """
+    ...|..
+    aa#|.o
+    ..##...
+    """)
+  expect stairs_in(layout) == squares([(2, 4), (3, 4)])
+}
+
+test "a stair in the top row has no top to stand on" {
+  expect stairs_in(built(0, "#a#^#")) == squares([(0, 0), (4, 0)])
 }

@@ -142,7 +142,11 @@ test "? shows the rules, and no key builds behind them" {
 }
 
 test "the help explains t, and leaves the bottom line to its key" {
-  expect missing_after("?", ["t every spare stair (on nobody's shortest way out)", "t tidy"]) == []
+  spare = [
+    "t every spare stair: one that no shortest way out passes through",
+    "or stands on top of.",
+  ]
+  expect missing_after("?", spare) == [] and screen_after("?").contains("t tidy")
   expect key_line_after("?") == "Enter play"
 }
 
