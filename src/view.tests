@@ -256,6 +256,37 @@ test "q quits at once while the terminal is too small, even with a game to lose"
   expect session.has_quit()
 }
 
+// Resizes the terminal, and returns what it then shows as one line.
+fn words_at(size: (Int, Int), edit session: ui.Session, edit app: App) -> Text {
+  session.resize(size)
+  render(edit session, edit app).words().list().join(" ")
+}
+
+const too_small = "This boot is a size 80 by 24. Enlarge the terminal, or press q to quit."
+
+const too_small_with_warning =
+  "This boot is a size 80 by 24. Enlarge the terminal, or press q to quit and lose this game."
+
+test "a terminal that's too small warns that q would lose the game, once there's one to lose" {
+  var app = App.new(1), session = ui.Session.new((80, 24))
+  expect words_at((79, 24), edit session, edit app) == too_small
+  session.resize((80, 24))
+  session.send_keys(each(" ", " ?", " m", " q"))
+  _ = render(edit session, edit app)
+  expect words_at((79, 24), edit session, edit app) == too_small_with_warning
+  expect words_at((40, 10), edit session, edit app) == too_small_with_warning
+  session.send_keys("q")
+  _ = render(edit session, edit app)
+  expect session.has_quit()
+}
+
+test "it doesn't warn once the game is over" {
+  var app = App.new(1), session = ui.Session.new((80, 24))
+  session.send_keys(" {"x".repeat(10)}")
+  expect render(edit session, edit app).contains("Final score")
+  expect words_at((79, 24), edit session, edit app) == too_small
+}
+
 test "a large terminal has the game in the middle" {
   var app = App.new(1), session = ui.Session.new((100, 30))
   expect render(edit session, edit app).lines()[3].starts_with(" ".repeat(11) + "Eleven")
