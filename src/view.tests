@@ -604,3 +604,28 @@ test "after any run of keys, q loses no unfinished game, and staying changes not
   expect session.has_quit() == ((key, mods) is (:char('y'), :plain) | (:char('c'), :ctrl))
   if not session.has_quit() { expect app == before and after == screen }
 }
+
+test "after any run of keys, a small terminal warns just when a full one would ask" (
+  seed: u32,
+  choices: [u8; 12],
+  runs: u8,
+) {
+  var app = App.new(seed), session = ui.Session.new((80, 24))
+  for choice in choices.first_items(runs % 13) {
+    session.send_keys(key_runs[choice % key_runs.size])
+  }
+
+  _ = render(edit session, edit app)
+
+  var at_full_size = copy app, full = ui.Session.new((80, 24))
+  full.send_keys("q")
+  would_ask = render(edit full, edit at_full_size).contains(question)
+  for size in [(79, 24), (80, 23), (40, 10), (30, 3), (200, 1)] {
+    expect words_at(size, edit session, edit app)
+      == if would_ask { too_small_with_warning } else { too_small }
+  }
+
+  session.send_keys("q")
+  _ = render(edit session, edit app)
+  expect session.has_quit()
+}
