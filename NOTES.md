@@ -52,4 +52,4 @@
 - The next game has the next number, and n starts it without asking. Nothing is saved.
 - q asks first if the game isn't over and has a move to undo, even on the help page. Otherwise it quits at once. The question takes the place of the keys on the bottom line, and the rest of the screen stays.
 - At the question, y ends the program with status 0, and Ctrl-C or a signal ends it as at any other time. Any other key only takes the question away, even a capital Y or Ctrl-Z. Pasted text is no answer, and nor is a key that the terminal library doesn't know, such as the keypad's 5 with Num Lock off.
-- While the terminal is too small, the game waits, and so does a question that was showing. q then quits at once.
+- While the terminal is too small, the game waits, and so does a question that was showing. q then quits at once. The message says that it would "lose this game" just when q would ask at full size, or has already asked.

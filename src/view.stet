@@ -22,8 +22,9 @@ const refused = Style { color: :numbered(160), background: :numbered(231), rever
 pub fn show(edit app: App) {
   ui.with_size((columns, rows) => {
     if columns < page_columns or rows < page_rows {
+      quit = if app.has_game_to_lose() { "quit and lose this game" } else { "quit" }
       ui.text(
-        "This boot is a size {page_columns} by {page_rows}. Enlarge the terminal, or press q to quit."
+        "This boot is a size {page_columns} by {page_rows}. Enlarge the terminal, or press q to {quit}."
       )
       if ui.is_pressed(:char('q')) { ui.quit() }
     } else {
