@@ -357,6 +357,15 @@ test "a home can't move while a neighbor needs its roof" {
   expect missing_after("{welts} mkk ", ["Score 32", "Removals 1"]) == []
 }
 
+test "a home that's held beside the path on its old roof isn't told to find a path" {
+  beside_roof = "rlkkkkk mkkh"
+  expect message_after(beside_roof)
+    == "They'd have no way out. That path is on their old roof, which would be gone."
+  expect screen_after("{beside_roof}\r") == screen_after(beside_roof)
+  expect message_after("rlkkkkk mjjjh")
+    == "They'd have no way out. A side wall needs a path, a lace or a stair beside it."
+}
+
 // The picture of the boot's top four rows.
 fn leg_after(keys: Str) -> List<List<Char>> {
   screen_after(keys).lines()[2..10].map(line => copy line.char_list()[..28])
