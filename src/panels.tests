@@ -145,6 +145,21 @@ test "the card shows the three shapes, and marks the one that's held, the way th
   }
 }
 
+const needs_path = "They'd have no way out. A side wall needs a path, a lace or a stair beside it."
+const on_old_roof = "They'd have no way out. That path is on their old roof, which would be gone."
+
+// The spots in the boot that are right beside a side wall of what's held.
+fn beside_walls(scene: Scene) -> List<Int> {
+  scenes.spots_inside()
+    .filter(at => not scene.held.has(at) and (scene.held.has(at - 1) or scene.held.has(at + 1)))
+}
+
+fn old_roof_beside_walls(scene: Scene) -> List<Int> {
+  beside_walls(scene).filter(at => scene.built.things[at + model.width] == :home(scene.featured()))
+}
+
+fn shows_path(scene: Scene, at: Int) -> Bool { scene.art(at)[1] == "▁▁▁▁" }
+
 // Every message that would be a true reason to refuse what's held.
 fn true_refusals(scene: Scene) -> List<Text> {
   if scene.picks_stair() {
@@ -181,8 +196,10 @@ fn true_refusals(scene: Scene) -> List<Text> {
           "That would shut the {surname(family)}s in."
         } else if scene.held.any(at => tried.can_stand(at - 1) or tried.can_stand(at + 1)) {
           "They'd have no way out. They could step out, but not reach the cuff or toe."
+        } else if old_roof_beside_walls(scene).any(at => shows_path(scene, at)) {
+          on_old_roof
         } else {
-          "They'd have no way out. A side wall needs a path, a lace or a stair beside it."
+          needs_path
         }
       )
     }
@@ -277,4 +294,25 @@ test "the message under the boot is true, and each kind of message turns up" {
     "go back with Escape",
   ]
   expect kinds.filter(kind => not messages.any(message => message.contains(kind))) == []
+}
+
+test "no refusal asks for something that's drawn beside a side wall, wherever a home is carried" {
+  set_time_limit(120s)
+
+  // The roofs are a path to the cuff, a ledge that leads nowhere, and a path with an eyelet on it.
+  openings: List<List<Str>> = [["rlkkkkk"], [""], ["slllllllj", "1rrrhhk"]]
+  tours = openings.flat_map(
+    opening => [0, 1, 2, 3].flat_map(turns => scenes.of_moving_tour(opening, turns))
+  )
+  var roofs_met = Set<Text>()
+  for scene in tours + scenes.games.flat_map(script => scenes.of_game(script)) {
+    message = scene.text(22).trim()
+    if message != needs_path and message != on_old_roof { continue }
+    drawn = beside_walls(scene).map(at => scene.art(at)[1]).join("")
+    expect (message == on_old_roof) == ["▁", "\u{2571}", "╟"].any(mark => drawn.contains(mark))
+    expect true_refusals(scene).has(message)
+    roofs_met.extend(old_roof_beside_walls(scene).map(at => scene.art(at)[1]))
+  }
+
+  expect roofs_met.has_all(Set.of(["▁▁▁▁", "    ", "▝▄▄▘"]))
 }

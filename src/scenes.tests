@@ -279,15 +279,33 @@ pub fn of_game(script: Script) -> List<Scene> {
 pub fn of_tour(key: Str) -> List<Scene> {
   var player = Player(1)
   player.press(key)
-  for row in 0..9 {
-    for _ in 0..11 {
-      player.press(if row % 2 == 0 { "l" } else { "h" })
-    }
+  player.tour()
+  player.seen
+}
 
-    player.press("k")
+// Builds the Hoopers' home after these keys, picks it, turns it and carries it all over the grid.
+pub fn of_moving_tour(opening: [Str], turns: Size) -> List<Scene> {
+  var player = Player(1)
+  for keys in opening {
+    player.press(keys)
+    player.press(" ")
   }
 
+  player.press("m")
+  player.press("r".repeat(turns) + "h".repeat(11) + "j".repeat(8))
+  player.tour()
   player.seen
+}
+
+// This starts from the bottom left.
+fn Player.tour(edit self) {
+  for row in 0..9 {
+    for _ in 0..11 {
+      @press(if row % 2 == 0 { "l" } else { "h" })
+    }
+
+    @press("k")
+  }
 }
 
 test "the games reach the scenes in which a slip would show" {
