@@ -41,6 +41,7 @@
 - A picked home's other two shapes are turned as they were first offered.
 - On just the squares that it already has, a picked home's line reads "The Hoopers live here now." f stops there as at any allowed place, so a home's own shape never fits nowhere.
 - A refusal names the first to arrive of those who'd be shut in. A family that's being moved comes after its neighbors, as a newcomer does.
+- A picked home that would have nowhere to step out is told "That path is on their old roof" just when a ▁▁ is drawn there, right beside a side wall that I'm holding. An old roof with an eyelet on it, or one that leads nowhere, has no ▁▁, so the line still asks for a path, a lace or a stair.
 - While a stair is picked, the card and the list's > stay with the newcomers, and no shape is marked. A stair that can't come down is red.
 - A t that takes something down clears "fits nowhere", as any other change does.
 - While something is picked, the key line shows only keys that work, so it leaves out Enter when that's refused. The newcomers' key line always shows m and x.

@@ -24,6 +24,9 @@ pub fn wishes(list: [Wish]) -> Text { list.map(wish => wish.title).join(" and ")
 
 pub fn already_home(family: Family) -> Text { "The {family.plural()} live here now." }
 
+pub const path_on_old_roof =
+  "They'd have no way out. That path is on their old roof, which would be gone."
+
 pub fn refusal(game: Game, reason: Refusal) -> Text {
   match reason {
     :outside_boot => "That would poke through the leather."
