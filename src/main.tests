@@ -2,6 +2,7 @@
 import sockets { FakeSignals }
 import system { FakeEnv, FakeLog, FakeStdin, FakeStdout }
 import unix { FakeTerminal }
+import extra/tui
 
 with Env = FakeEnv.new(),
   Log = FakeLog.new(),
@@ -10,6 +11,13 @@ with Env = FakeEnv.new(),
   Stdout, Console = FakeStdout.new(),
   Terminal = FakeTerminal.new()
 
+// What the terminal showed just before the program left the full screen.
+fn last_screen() -> Text {
+  var pane = tui.Pane.new(80, 24, 0)
+  _ = pane.push(Stdout.out.cut_bytes("\x1b[?1049l").0)
+  pane.frame(0).text()
+}
+
 test "q quits, and the terminal is put back" {
   // If the q were lost, the program would rightly keep running.
   run_as_written()
@@ -17,6 +25,22 @@ test "q quits, and the terminal is put back" {
   Stdin.after(2s, "q")
   expect main() == 0 and Terminal.mode is :normal
   expect Stdout.out.contains("↑↑")
+}
+
+test "the help explains the dot at every color depth, and is whole down to its key" {
+  run_as_written()
+  (name, value) = each(
+    ("NO_COLOR", "1"),
+    ("TERM", "xterm"),
+    ("TERM", "xterm-256color"),
+    ("COLORTERM", "truecolor"),
+  )
+  Env.vars[name] = value
+  Stdin.after(1s, "q")
+  expect main() == 0
+  screen = last_screen()
+  expect screen.lines()[22].ends_with("t tidy") and screen.lines()[23].trim() == "Enter play"
+  expect screen.contains("Those who want light need 3, so build next to a golden square (·).")
 }
 
 test "Ctrl-C isn't a success" {
