@@ -26,7 +26,7 @@ const sections: List<(Text, Text)> = [
     """
       A room over an eyelet or an exit has 5, and keeps it all. A room
       next to an open one has 4, and it fades by the square, down to 1.
-      Those who want light need {least_light}, so build next to a golden square.
+      Those who want light need {least_light}, so build next to a golden square (·).
       """,
   ),
   (
