@@ -38,6 +38,22 @@ test "a stair doesn't hide an eyelet, or the hole in the toe" {
   expect screen_after("sjlllllllllll h").contains("╟──→")
 }
 
+// The two rows of the screen that show a square.
+fn art_after(keys: Str, column: Int, row: Int) -> List<Text> {
+  screen_after(keys)
+    .lines()[2 + 2 * row..][..2]
+    .map(line => line.char_list()[2 + 4 * column..][..4].map(glyph => "{glyph}").join(""))
+}
+
+test "an eyelet shows through a held stair that fits, but not through a refused one" {
+  over_eyelet = "skkllllll"
+  expect art_after(over_eyelet, 6, 5) == ["╠()╣", "╠══╣"]
+  expect message_after(over_eyelet) == "A stair fits here."
+  expect art_after("{over_eyelet}h", 5, 5) == ["╠══╣", "╠══╣"]
+  expect art_after("{over_eyelet}h", 6, 5) == ["▗▀▀▖", "▝▄▄▘"]
+  expect art_after("{over_eyelet} ", 6, 5) == ["╭><╮", "╰──╯"]
+}
+
 // Builds five stairs, and holds the Hoopers' room over the cuff.
 const over_cuff = "slllj k k k k 1rrkkkk"
 
