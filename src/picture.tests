@@ -78,6 +78,25 @@ test "an exit has its arrow exactly when no room covers it" {
   expect met.size == 9 + 6
 }
 
+test "an eyelet can always be seen, unless what's held over it is refused" {
+  set_time_limit(120s)
+  seen = scenes.games.flat_map(script => scenes.of_game(script))
+    + ["1", "2", "3", "s"].flat_map(key => scenes.of_tour(key))
+  var met = Set<Text>(), hidden = Set<Text>()
+  for scene in seen {
+    if not scene.shows_boot() { continue }
+    for at in spots_inside().filter(it => bare_boot[it] == 'o') {
+      top = scene.art(at)[0]
+      is_seen = top == "▗▀▀▖" or top.contains("()")
+      met.add(situation(scene, at))
+      if not is_seen { hidden.add(situation(scene, at)) }
+    }
+  }
+
+  expect hidden.keys().sorted() == ["refused room", "refused stair"]
+  expect met.size == 9
+}
+
 test "a square is more golden than another just when it has more light" {
   var shades = Set<(Int, Int)>()
   for scene in scenes.of_game(each(scenes.games)) {
