@@ -35,7 +35,7 @@
 - The Bobbins, Cobbles and Hoopers are loud.
 - A room may cover a lace or an exit, which is then no use to anyone, including its own family.
 - A family can stand on top of a lace or a stair, or on its own roof. Nobody jumps, drops, or leaves by an eyelet.
-- A stair can go on any free square that has no lace, even in midair. It blocks no light. An eyelet or the toe hole still works behind it, and still shows, even while the stair is picked.
+- A stair can go on any free square that has no lace, even in midair. It blocks no light. An eyelet or the toe hole still works behind it, and still shows, even while the stair is picked, or is held and fits. A held stair that's refused hides an eyelet.
 - What's held can be moved outside the boot, where it's drawn over the newcomers' card.
 - f only finds places for rooms, so it puts down a held stair.
 - A picked home's other two shapes are turned as they were first offered.

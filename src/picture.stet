@@ -41,7 +41,7 @@ table stair_art(behind: Feature) -> [Str; 2] {
   else      => ["╟──╢", "╟──╢"]
 }
 
-pub table picked_stair_art(behind: Feature) -> [Str; 2] {
+pub table highlighted_stair_art(behind: Feature) -> [Str; 2] {
   :eyelet   => ["╠()╣", "╠══╣"]
   :toe_hole => ["╠══╣", "╠══→"]
   else      => ["╠══╣", "╠══╣"]
@@ -101,7 +101,7 @@ pub fn draw_boot(edit frame: Frame, layout: Layout, route: [Square]) {
   }
 }
 
-// A held stair or a refused room doesn't shut the toe hole, so its arrow shows through them.
+// What's refused doesn't shut the toe hole, so the arrow shows through it.
 pub fn draw_arrow_through(edit frame: Frame, plan: Plan, held: [Square], style: Style) {
   for square in held.filter(it => boot.feature(it) is :toe_hole and plan.is_open(it)) {
     (x, y) = corner(square)

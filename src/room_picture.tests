@@ -76,13 +76,13 @@ test "just what's held or picked is highlighted, and what's held is crossed out 
     for at in spots_inside() {
       is_held = scene.held.has(at)
       expect scene.style(at).reverse == is_held
-      if is_held and scene.picks_stair() {
+      if is_held and (scene.picks_stair() or scene.offers_stair()) {
         expect scene.art(at)[0] == if bare_boot[at] == 'o' { "╠()╣" } else { "╠══╣" }
         continue
       }
 
       expect scene.art(at)[0].contains("><") == (is_held and scene.offered is none)
-      expect (scene.art(at)[0] == "╠══╣") == (is_held and scene.offers_stair())
+      expect not scene.art(at)[0].contains("╠")
     }
   }
 }

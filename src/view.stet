@@ -147,7 +147,7 @@ fn draw_turn(edit frame: Frame, app: App) {
 
   // This comes last, since what's held can be moved over the newcomers' card.
   if app.picked is some(:stair(square)) {
-    draw_picked_stair(edit frame, app.game, square, prospect)
+    draw_highlighted_stair(edit frame, app.game, square, prospect)
   } else {
     draw_held(edit frame, app, prospect)
   }
@@ -173,21 +173,19 @@ fn turn_keys(app: App, prospect: Prospect) -> List<Str> {
   keys
 }
 
-fn draw_picked_stair(edit frame: Frame, game: Game, square: Square, prospect: Prospect) {
+// This is for a stair that's picked, or one that's held and fits.
+fn draw_highlighted_stair(edit frame: Frame, game: Game, square: Square, prospect: Prospect) {
   draw_game(edit frame, if prospect is :allowed(next) { next } else { game })
   style = if prospect is :allowed(_) { allowed } else { refused }
-  picture.put_square(edit frame, square, picture.picked_stair_art(boot.feature(square)), style)
+  picture.put_square(edit frame, square, picture.highlighted_stair_art(boot.feature(square)), style)
 }
 
 // Shows the boot as it would be after building what's held, if that's allowed.
 fn draw_held(edit frame: Frame, app: App, prospect: Prospect) {
   held = app.held_squares()
   match prospect {
-    :allowed(next) if app.hand.has_stair => {
-      draw_game(edit frame, next)
-      picture.put_square(edit frame, held[0], ["╠══╣", "╠══╣"], allowed)
-      picture.draw_arrow_through(edit frame, next.layout.plan, held, allowed)
-    }
+    :allowed(_) if app.hand.has_stair =>
+      draw_highlighted_stair(edit frame, app.game, held[0], prospect)
     :allowed(next) => draw_game(edit frame, next, visitor: app.featured_family())
     :already_home => draw_game(edit frame, app.game, visitor: app.featured_family())
     :refused(_) => {
