@@ -1,7 +1,7 @@
 # Notes
 
 ## Open questions
-**Should the list stop forecasting a held stair just after t?** In that ticket's second case, the Muslins' noise is to read 1. It is 1, and the score is 16, but a stair is still held over the square that t cleared. By rule 9 the list shows the 2 that building it again would give, and reads 1 once the stair is moved off or put away.
+There are none.
 
 ## Rules that must always hold
 1. Rooms never overlap, and never poke out of the boot or sit on a stair.
@@ -43,6 +43,7 @@
 - A refusal names the first to arrive of those who'd be shut in. A family that's being moved comes after its neighbors, as a newcomer does.
 - A picked home that would have nowhere to step out is told "That path is on their old roof" just when a ▁▁ is drawn there, right beside a side wall that I'm holding. An old roof with an eyelet on it, or one that leads nowhere, has no ▁▁, so the line still asks for a path, a lace or a stair.
 - While a stair is picked, the card and the list's > stay with the newcomers, and no shape is marked. A stair that can't come down is red.
+- Just after t, the list goes on forecasting a stair that I'm holding, even over a square that t cleared.
 - A t that takes something down clears "fits nowhere", as any other change does.
 - While something is picked, the key line shows only keys that work, so it leaves out Enter when that's refused. The newcomers' key line always shows m and x.
 - "Fits nowhere" suggests m to newcomers when there's something to pick, and never a key that does nothing. It's still showing if I pick something and come back without a change.
@@ -50,7 +51,7 @@
 - Squares that meet only at a corner pass no light or noise.
 - The game ends as soon as the eleventh family is housed or sent away. Spare stairs and removals score nothing.
 - Undo goes back as far as the first family, even from the final score.
-- The next game has the next number, and n starts it without asking. Nothing is saved.
+- The next game has the next number, and n starts it without asking. u doesn't bring the finished one back, and nothing is saved.
 - q asks first if the game isn't over and has a move to undo, even on the help page. Otherwise it quits at once. The question takes the place of the keys on the bottom line, and the rest of the screen stays.
 - At the question, y ends the program with status 0, and Ctrl-C or a signal ends it as at any other time. Any other key only takes the question away, even a capital Y or Ctrl-Z. Pasted text is no answer, and nor is a key that the terminal library doesn't know, such as the keypad's 5 with Num Lock off.
 - While the terminal is too small, the game waits, and so does a question that was showing. q then quits at once. The message says that it would "lose this game" just when q would ask at full size, or has already asked.

@@ -1,4 +1,5 @@
 # Reviews
+The owner has since decided all seven questions below, and NOTES.md has the rules as they stand.
 
 ## 2027-01-07, at 53b5531
 **No bug found.** Four things below are for the owner to decide.
