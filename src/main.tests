@@ -59,6 +59,17 @@ test "at the question, y is a success and Ctrl-C isn't, and both put the termina
   expect Stdout.out.contains("Leave this game?")
 }
 
+test "q is a success in a terminal that has shrunk, whose screen warns that it loses the game" {
+  run_as_written()
+  Env.arguments = ["1"]
+  Stdin.after(1s, "\r ")
+  Terminal.after(2s, 40, 10)
+  Signals.after(2s, :winch)
+  Stdin.after(3s, "q")
+  expect main() == 0 and Terminal.mode is :normal
+  expect last_screen().words().list().join(" ").ends_with("press q to quit and lose this game.")
+}
+
 test "SIGTERM doesn't wait for an answer to the question" {
   run_as_written()
   Stdin.after(1s, "\rxq")
