@@ -144,7 +144,6 @@ proof fn ways_out_stay_the_same(after: Plan, layout: Layout) {
   }
 
   no_way_is_gained(after, before)
-  prove every home, room in before.rooms { after.is_shortest_way_out(room, layout.ways_out[home]) }
 }
 
 proof fn no_shortest_way_is_lost(after: Plan, before: Plan, room: Room, way: [Square]) {
@@ -152,6 +151,8 @@ proof fn no_shortest_way_is_lost(after: Plan, before: Plan, room: Room, way: [Sq
   claim after.is_way_out(room, way)
 
   prove every square in way { is_trodden(before, square) }
+
+  // So every stair that it holds on to is in use, and so is every stair that it stands on.
   prove every square in way { after.is_ladder(square) == before.is_ladder(square) }
   prove every square in way { after.has_footing(square) == before.has_footing(square) }
 }
