@@ -1,12 +1,11 @@
 // Plays games by their keys, and records each screen beside what the model says is going on. The
 // tests of the drawing code check the one against the other.
 import random
-import extra/term_ui as ui
 import extra/tui { Frame, Style }
 import ./app { App }
 import ./family { Family }
 import ./model { Model, Pick, spot, unreachable, width }
-import ./view
+import ./screens { TestTerminal }
 
 pub data Cell { glyph: Char, style: Style }
 
@@ -94,8 +93,7 @@ fn cells_of(frame: Frame) -> List<List<Cell>> {
 }
 
 type Player {
-  app: App,
-  session: ui.Session,
+  terminal: TestTerminal,
   built: Model,
   picked: Pick? = none,
   past: List<Model> = [],
@@ -103,9 +101,9 @@ type Player {
 }
 
 fn Player.new(seed: u32) -> Player {
-  app = App.new(seed)
-  built = Model.new(app.game.arrivals.map(arrival => arrival.family))
-  var player = Player { app, session: ui.Session.new((80, 24)), built }
+  terminal = TestTerminal.new(seed)
+  built = Model.new(terminal.app.game.arrivals.map(arrival => arrival.family))
+  var player = Player { terminal, built }
   player.press("")
   player
 }
@@ -115,13 +113,12 @@ fn Player.scene(self) -> read Scene { @seen[@seen.size - 1] }
 // A key that changes the game or what's picked has to come by itself, for the model to follow it.
 fn Player.press(edit self, keys: Str) {
   @follow(keys)
-  @session.send_keys(keys)
-  frame = @session.render((edit provider) => with ui.View = edit provider { view.show(edit @app) })
-  expect @app.game.turn == @built.turn
+  @terminal.press(keys)
+  expect @terminal.app.game.turn == @built.turn
 
   var scene = Scene {
-    cells: cells_of(frame),
-    app: @app,
+    cells: cells_of(@terminal.frame),
+    app: @terminal.app,
     built: @built,
     picked: @picked,
     held: [],
@@ -132,7 +129,7 @@ fn Player.press(edit self, keys: Str) {
     scene.held = if @picked is some(:stair(at)) {
       [at]
     } else {
-      @app.held_squares().map(square => spot(square))
+      scene.app.held_squares().map(square => spot(square))
     }
 
     scene.offered = match @picked {

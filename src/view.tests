@@ -1,11 +1,6 @@
-fn render(edit session: ui.Session, edit app: App) -> Text {
-  session.render((edit provider) => with ui.View = edit provider { show(edit app) }).text()
-}
-
-fn screen_after(keys: Str) -> Text {
-  var app = App.new(1), session = ui.Session.new((80, 24))
-  session.send_keys(keys, uses_alt: false)
-  render(edit session, edit app)
+import ./screens {
+  TestTerminal, key_line_after, key_run, key_runs_for, message_after, missing_after, over_cuff,
+  quits_after, screen_after, terminal_after, until_crowded,
 }
 
 test "the boot has eyelets, laces and two ways out" {
@@ -53,9 +48,6 @@ test "an eyelet shows through a held stair that fits, but not through a refused 
   expect art_after("{over_eyelet}h", 6, 5) == ["▗▀▀▖", "▝▄▄▘"]
   expect art_after("{over_eyelet} ", 6, 5) == ["╭><╮", "╰──╯"]
 }
-
-// Builds five stairs, and holds the Hoopers' room over the cuff.
-const over_cuff = "slllj k k k k 1rrkkkk"
 
 test "the cuff has no arrows under a room that's allowed or built, until that's undone" {
   (held, built) = (screen_after(over_cuff), screen_after("{over_cuff} "))
@@ -125,27 +117,25 @@ test "n starts the next game, but only once this one is over" {
 }
 
 test "f says when a shape fits nowhere, until something changes" {
-  crowded = "3f ".repeat(10) + "f"
-  expect screen_after(crowded).contains("fits nowhere")
-  expect not screen_after(crowded + each("1", "s", "x", "u")).contains("fits nowhere")
+  expect screen_after(until_crowded).contains("fits nowhere")
+  expect not screen_after(until_crowded + each("1", "s", "x", "u")).contains("fits nowhere")
 }
 
 test "f doesn't suggest a stair when there are none left" {
-  screen = screen_after("skkkkkkkk l l ll l j " + "3f ".repeat(10) + "f")
+  screen = screen_after("skkkkkkkk l l ll l j {until_crowded}")
   expect screen.contains("Stairs 0") and screen.contains("fits nowhere")
   expect not screen.contains("add a stair")
 }
 
 test "fits nowhere suggests m only when there's something to pick" {
-  crowd = "3f ".repeat(10) + "f"
-  expect message_after(crowd)
+  expect message_after(until_crowded)
     == "This shape fits nowhere. Try another, add a stair, m to pick or x to send away."
-  expect message_after(" ml ml ml {crowd}")
+  expect message_after(" ml ml ml {until_crowded}")
     == "This shape fits nowhere. Try another, add a stair, or send them away with x."
 }
 
 test "the newcomers' fits nowhere waits while something is picked, and goes with a change" {
-  crowded = "skkkkkkkk " + "3f ".repeat(10) + "f"
+  crowded = "skkkkkkkk {until_crowded}"
   expect message_after(crowded).contains("fits nowhere")
   expect not message_after(crowded + each("m", "M", "M ")).contains("fits nowhere")
   expect screen_after(crowded + each("mu", "Mu", "m ")) == screen_after(crowded)
@@ -184,23 +174,14 @@ test "the rules on the screen have the README's numbers" {
 }
 
 test "a terminal that's too small pauses the game, and can still quit" {
-  var app = App.new(1), session = ui.Session.new(each((79, 24), (80, 23), (30, 5)))
-  _ = render(edit session, edit app)
-  session.send_keys(" ")
-  expect render(edit session, edit app).contains("80") and app == App.new(1)
-  session.send_keys("q")
-  _ = render(edit session, edit app)
-  expect session.has_quit()
+  var terminal = TestTerminal.new(size: each((79, 24), (80, 23), (30, 5)))
+  terminal.press(" ")
+  expect terminal.screen().contains("80") and terminal.app == App.new(1)
+  terminal.press("q")
+  expect terminal.has_quit()
 }
 
 const question = " Leave this game? It isn't saved.  y leave  any other key stay"
-
-fn quits_after(keys: Str) -> Bool {
-  var app = App.new(1), session = ui.Session.new((80, 24))
-  session.send_keys(keys)
-  _ = render(edit session, edit app)
-  session.has_quit()
-}
 
 test "q asks on the bottom line after a room, a stair or a sending away, and y leaves" {
   keys = each(" ", "s ", "x", " ?", "xxxxxxxxxxxu", " ml", "s m", "s m ")
@@ -252,30 +233,26 @@ test "the help stays when the question is taken away" {
 }
 
 test "the question waits while the terminal is too small" {
-  var app = App.new(1), session = ui.Session.new((80, 24))
-  session.send_keys(" q")
-  asking = render(edit session, edit app)
-  session.resize((79, 24))
-  session.send_keys(each("", "y", "x"))
-  expect render(edit session, edit app).contains("Enlarge") and not session.has_quit()
-  session.resize((80, 24))
-  expect render(edit session, edit app) == asking
+  var terminal = terminal_after(" q")
+  asking = terminal.screen()
+  terminal.resize((79, 24))
+  terminal.press(each("", "y", "x"))
+  expect terminal.screen().contains("Enlarge") and not terminal.has_quit()
+  terminal.resize((80, 24))
+  expect terminal.screen() == asking
 }
 
 test "q quits at once while the terminal is too small, even with a game to lose" {
-  var app = App.new(1), session = ui.Session.new((80, 24))
-  session.send_keys(each(" ", " q"))
-  _ = render(edit session, edit app)
-  session.resize((80, 23))
-  session.send_keys("q")
-  _ = render(edit session, edit app)
-  expect session.has_quit()
+  var terminal = terminal_after(each(" ", " q"))
+  terminal.resize((80, 23))
+  terminal.press("q")
+  expect terminal.has_quit()
 }
 
 // Resizes the terminal, and returns what it then shows as one line.
-fn words_at(size: (Int, Int), edit session: ui.Session, edit app: App) -> Text {
-  session.resize(size)
-  render(edit session, edit app).words().list().join(" ")
+fn words_at(size: (Int, Int), edit terminal: TestTerminal) -> Text {
+  terminal.resize(size)
+  terminal.screen().words().list().join(" ")
 }
 
 const too_small = "This boot is a size 80 by 24. Enlarge the terminal, or press q to quit."
@@ -284,52 +261,37 @@ const too_small_with_warning =
   "This boot is a size 80 by 24. Enlarge the terminal, or press q to quit and lose this game."
 
 test "a terminal that's too small warns that q would lose the game, once there's one to lose" {
-  var app = App.new(1), session = ui.Session.new((80, 24))
-  expect words_at((79, 24), edit session, edit app) == too_small
-  session.resize((80, 24))
-  session.send_keys(each(" ", " ?", " m", " q"))
-  _ = render(edit session, edit app)
-  expect words_at((79, 24), edit session, edit app) == too_small_with_warning
-  expect words_at((40, 10), edit session, edit app) == too_small_with_warning
-  session.send_keys("q")
-  _ = render(edit session, edit app)
-  expect session.has_quit()
+  var terminal = TestTerminal.new()
+  expect words_at((79, 24), edit terminal) == too_small
+  terminal.resize((80, 24))
+  terminal.press(each(" ", " ?", " m", " q"))
+  expect words_at((79, 24), edit terminal) == too_small_with_warning
+  expect words_at((40, 10), edit terminal) == too_small_with_warning
+  terminal.press("q")
+  expect terminal.has_quit()
 }
 
 test "it doesn't warn once the game is over" {
-  var app = App.new(1), session = ui.Session.new((80, 24))
-  session.send_keys(" {"x".repeat(10)}")
-  expect render(edit session, edit app).contains("Final score")
-  expect words_at((79, 24), edit session, edit app) == too_small
+  var terminal = terminal_after(" {"x".repeat(10)}")
+  expect terminal.screen().contains("Final score")
+  expect words_at((79, 24), edit terminal) == too_small
 }
 
 test "a large terminal has the game in the middle" {
-  var app = App.new(1), session = ui.Session.new((100, 30))
-  expect render(edit session, edit app).lines()[3].starts_with(" ".repeat(11) + "Eleven")
+  screen = TestTerminal.new(size: (100, 30)).screen()
+  expect screen.lines()[3].starts_with(" ".repeat(11) + "Eleven")
 }
 
 test "the held room stands out without color" {
-  var app = App.new(1)
-  app.build()
-  app.find_place()
-  held = ui.highlighted_text(page(app))
+  held = ui.highlighted_text(terminal_after(" f").frame)
   expect held.contains("Welt") and not held.contains("Hooper")
 }
 
 test "the Muslins' shapes aren't white, since the terminal may be" {
-  var app = App.new(1)
-  while app.game.newcomer().family != :muslin { app.send_away() }
-  shapes = page(app).runs()[5].filter(run => run.text.contains("██"))
+  terminal = terminal_after("xxxx")
+  expect terminal.screen().contains("The Muslins  want")
+  shapes = terminal.frame.runs()[5].filter(run => run.text.contains("██"))
   expect shapes.size == 1 and shapes[0].style.color != :numbered(254)
-}
-
-fn message_after(keys: Str) -> Text { screen_after(keys).lines()[22].trim() }
-fn key_line_after(keys: Str) -> Text { screen_after(keys).lines()[23].trim() }
-
-// Those of the texts that aren't on the screen after these keys.
-fn missing_after(keys: Str, texts: [Str]) -> List<Text> {
-  screen = screen_after(keys)
-  texts.filter(text => not screen.contains(text)).map(text => "{text}")
 }
 
 test "the Hoopers move to the toe, and u brings their old home back" {
@@ -558,10 +520,9 @@ test "t takes a stair that's only under a lace or another stair" {
 }
 
 test "fits nowhere goes when t takes something down, and not otherwise" {
-  crowded = "3f ".repeat(10) + "f"
-  expect message_after("{crowded}t").contains("fits nowhere")
-  expect message_after("skkkkkkkk {crowded}").contains("fits nowhere")
-  expect not message_after("skkkkkkkk {crowded}t").contains("fits nowhere")
+  expect message_after("{until_crowded}t").contains("fits nowhere")
+  expect message_after("skkkkkkkk {until_crowded}").contains("fits nowhere")
+  expect not message_after("skkkkkkkk {until_crowded}t").contains("fits nowhere")
 }
 
 test "the key line has only the keys that work" {
@@ -575,22 +536,18 @@ test "the key line has only the keys that work" {
   expect key_line_after("{over_cuff} M") == "m next  M previous  Esc back  ? help"
 }
 
-const key_runs: List<Text> = [
-  "f ", "2f ", "3f ", "s ", " ", "xxx", "r", "u", "n", "\t", "?", "hhhh", "jjj", "kkk", "llll",
-  "m", "M", "mf ", "M ", "\x1b", "t",
-]
-
 test "no run of keys breaks the game, and undo leads all the way back" (
   seed: u32,
   choices: [u8; 12],
 ) {
-  var app = App.new(seed), session = ui.Session.new((80, 24))
+  var terminal = TestTerminal.new(seed)
   for choice in choices {
-    session.send_keys(key_runs[choice % key_runs.size])
-    expect render(edit session, edit app).contains("Eleven Families")
+    terminal.press(key_run(choice))
+    expect terminal.screen().contains("Eleven Families")
   }
 
   // Besides the eleven turns, each run of keys makes one move at most.
+  edit app = terminal.app
   for _ in 0..11 + choices.size { app.undo() }
   expect app.game == Game.new(app.game.seed)
 }
@@ -609,25 +566,25 @@ test "after any run of keys, q loses no unfinished game, and staying changes not
   key: Key,
   mods: tui.Mods,
 ) {
-  var app = App.new(seed), session = ui.Session.new((80, 24))
-  for choice in choices { session.send_keys(key_runs[choice % key_runs.size]) }
-  screen = render(edit session, edit app)
-  before = copy app
-  session.send_keys("q")
-  asking = render(edit session, edit app)
+  var terminal = TestTerminal.new(seed)
+  terminal.press(key_runs_for(choices))
+  before = copy terminal
+  terminal.press("q")
 
   // A stair that was built and taken down leaves a new game's boot, but two moves to undo.
-  var undone = copy before
+  var undone = copy before.app
   undone.undo()
-  is_untouched = [before.game, undone.game].all(game => game == Game.new(game.seed))
-  expect session.has_quit() == (before.game.is_over() or is_untouched)
-  if session.has_quit() { return }
-  expect asking.lines()[23] == question and page(app).runs()[..23] == page(before).runs()[..23]
+  is_untouched = [before.app.game, undone.game].all(game => game == Game.new(game.seed))
+  expect terminal.has_quit() == (before.app.game.is_over() or is_untouched)
+  if terminal.has_quit() { return }
+  expect terminal.screen().lines()[23] == question
+  expect terminal.frame.runs()[..23] == before.frame.runs()[..23]
 
-  session.send_event(:key(key, mods))
-  after = render(edit session, edit app)
-  expect session.has_quit() == ((key, mods) is (:char('y'), :plain) | (:char('c'), :ctrl))
-  if not session.has_quit() { expect app == before and after == screen }
+  terminal.press_key(key, mods)
+  expect terminal.has_quit() == ((key, mods) is (:char('y'), :plain) | (:char('c'), :ctrl))
+  if not terminal.has_quit() {
+    expect terminal.app == before.app and terminal.screen() == before.screen()
+  }
 }
 
 test "after any run of keys, a small terminal warns just when a full one would ask" (
@@ -635,22 +592,17 @@ test "after any run of keys, a small terminal warns just when a full one would a
   choices: [u8; 12],
   runs: u8,
 ) {
-  var app = App.new(seed), session = ui.Session.new((80, 24))
-  for choice in choices.first_items(runs % 13) {
-    session.send_keys(key_runs[choice % key_runs.size])
-  }
+  var terminal = TestTerminal.new(seed)
+  terminal.press(key_runs_for(choices.first_items(runs % 13)))
 
-  _ = render(edit session, edit app)
-
-  var at_full_size = copy app, full = ui.Session.new((80, 24))
-  full.send_keys("q")
-  would_ask = render(edit full, edit at_full_size).contains(question)
+  var at_full_size = copy terminal
+  at_full_size.press("q")
+  would_ask = at_full_size.screen().contains(question)
   for size in [(79, 24), (80, 23), (40, 10), (30, 3), (200, 1)] {
-    expect words_at(size, edit session, edit app)
+    expect words_at(size, edit terminal)
       == if would_ask { too_small_with_warning } else { too_small }
   }
 
-  session.send_keys("q")
-  _ = render(edit session, edit app)
-  expect session.has_quit()
+  terminal.press("q")
+  expect terminal.has_quit()
 }
