@@ -90,3 +90,31 @@ test "it says so if there's no terminal" {
   Terminal.attached = false
   expect main() == 1 and Log.lines.any(line => line.contains("can't use the terminal"))
 }
+
+test "the last game ends on its verdict, and n then starts game 0 without the help" {
+  run_as_written()
+  (keys, texts) = each(
+    (
+      "",
+      [
+        "0 of 11 families housed, 0 of 16 wishes granted",
+        "Word has got around. Perhaps the giant should have his boot back.",
+      ],
+    ),
+    ("n", ["Game 0", "The Muslins  want"]),
+  )
+  Env.arguments = ["4294967295"]
+  Stdin.after(1s, "\r{"x".repeat(11)}{keys}")
+  Stdin.after(2s, "q")
+  expect main() == 0
+  for text in texts { expect last_screen().contains(text) }
+}
+
+test "a game number that's no integer, or is too large, is refused before the game starts" {
+  (number, complaint) = each(
+    ("x", "boot: GAME has to be an integer (see --help)"),
+    ("4294967296", "boot: GAME must be from 0 to 4294967295 (see --help)"),
+  )
+  Env.arguments = ["{number}"]
+  expect main() == 2 and Log.lines == ["{complaint}"] and Stdout.out.is_empty()
+}

@@ -84,6 +84,16 @@ test "the screen says why a room is refused" {
   expect screen_after(" jlll").contains("That would shut the Hoopers in.")
 }
 
+test "a room that's refused for two reasons is told the one on its first square" {
+  expect message_after(" sk s") == "There's a stair in the way."
+  expect message_after(" sllj sh") == "The Hoopers already live there."
+}
+
+test "a seventh stair is told that there are none left, even outside the boot" {
+  expect message_after("s l l l l l kkkkkkkkllllll")
+    == "There are no stairs left. Press s to go back to the room."
+}
+
 test "a room that's beside a lace isn't told that it needs one" {
   // The lower lace stops short of the sole, so it leads nowhere.
   screen = screen_after("lllllkk")
@@ -114,6 +124,50 @@ test "the score follows the eleventh family, and Tab shows the boot again" {
 test "n starts the next game, but only once this one is over" {
   expect screen_after(" n") == screen_after(" ")
   expect screen_after("x".repeat(11) + "nu").contains("Game 2")
+}
+
+test "f goes through the boot in reading order" {
+  for presses, climb in [9, 8, 7, 6, 5, 4] {
+    hoopers = screen_after("f".repeat(presses + 1)).lines()[11]
+    expect hoopers.contains("> Hooper!")
+      and hoopers.trim_suffix("✓").trim_suffix("✗").ends_with(" {climb}")
+  }
+
+  expect message_after("ffffff") == "It fits: +21."
+}
+
+test "f puts down a held stair, and r doesn't turn the room behind one" {
+  expect screen_after("sf") == screen_after("f")
+  expect screen_after("srs") == screen_after("")
+}
+
+test "u keeps what's held within a turn, and offers an earlier family's shapes afresh" {
+  built = "2r sk "
+  expect missing_after(built, ["Score 13", "Stairs 5"]) == []
+  expect missing_after("{built}u", ["Stairs 6", "s room"]) == []
+  expect message_after("{built}u") == "A stair fits here."
+  expect missing_after("{built}uu", ["Score 0", "The Hoopers  want", "[1]", "s stair"]) == []
+  expect shapes_after("{built}uu") == shapes_after("") and shapes_after("2r1") != shapes_after("")
+}
+
+// The three shapes on the card.
+fn shapes_after(keys: Str) -> List<List<Char>> {
+  screen_after(keys).lines()[5..9].map(line => copy line.pad_end(80).char_list()[33..])
+}
+
+test "the help opens over the finished boot, where Tab, n and u do nothing" {
+  admiring = " {"x".repeat(10)}\t"
+  expect missing_after(admiring, ["↑↑", "Score 11", "Tab see the score"]) == []
+  keys = each("", "\t", "n", "u", "\tnu")
+  expect screen_after("{admiring}?{keys}") == screen_after("?")
+  expect screen_after("{admiring}?{keys}\r") == screen_after(admiring)
+}
+
+test "game 2 lists the families in the order that it has always dealt them" {
+  listed = TestTerminal.new(2).screen().lines()[11..22]
+  expected =
+    "Hooper Cobble Tassel Aglet Darner Muslin Fleece Gusset Welt Inkle Bobbin".words().list()
+  for turn, surname in expected { expect listed[turn].contains(surname) }
 }
 
 test "f says when a shape fits nowhere, until something changes" {
