@@ -73,7 +73,7 @@ pub fn App.featured_family(self) -> Family { @game.arrivals[@featured_turn()].fa
 
 pub fn App.move_by(edit self, columns: Int, rows: Int) { @hand.move_by(columns, rows) }
 pub fn App.choose(edit self, choice: Choice) { @hand.choose(choice) }
-pub fn App.turn(edit self) { @hand.turn() }
+pub fn App.rotate(edit self) { @hand.rotate() }
 
 pub fn App.toggle_stair(edit self) {
   require @picked is none

@@ -8,7 +8,7 @@ test "what's held stays on the grid as it's moved, turned and swapped" {
   app.move_by(each(-20, 20), each(-20, 20))
   expect app.held_squares() is [0 | 11 | 96 | 107]
   app.choose(2)
-  app.turn()
+  app.rotate()
   expect app.held_squares().size == 5
 }
 
@@ -31,7 +31,7 @@ test "a refused room changes nothing" {
 
 test "a stair doesn't use up the family's turn" {
   var app = App.new(1)
-  app.turn()
+  app.rotate()
   turned = app.shapes()
   app.toggle_stair()
   app.build()
@@ -54,7 +54,7 @@ test "rooms, stairs and sending a family away can all be undone" {
 fn App.check_finding(edit self) {
   var by_hand = Set<Room>(), found = Set<Room>()
   for _ in 0..4 {
-    @turn()
+    @rotate()
     for square in 0..108 {
       @move_by(-20, -20)
       @move_by(square % 12, square / 12)
@@ -88,9 +88,9 @@ test "it does the same for a picked home, and includes the place that it has" {
 test "a picked home is turned as it stands, and its other shapes as they were offered" {
   var app = App.new(1)
   offered = app.shapes()
-  app.turn()
+  app.rotate()
   app.choose(2)
-  for _ in 0..each(0..4) { app.turn() }
+  for _ in 0..each(0..4) { app.rotate() }
   app.find_place()
   standing = app.hand.shape(2)
   app.build()

@@ -68,9 +68,9 @@ pub fn Game.new(seed: u32) -> Game {
     invariant arrivals.size == at and every i in 0..at { arrivals[i].family == families[i] }
 
     shapes = [
-      pick(edit rng, shape.small),
-      pick(edit rng, shape.medium),
-      pick(edit rng, shape.large),
+      random_shape(edit rng, shape.small),
+      random_shape(edit rng, shape.medium),
+      random_shape(edit rng, shape.large),
     ]
     arrivals.push(Arrival { family, shapes })
   }
@@ -87,7 +87,7 @@ fn order_of_arrival(edit rng: random.Rng) -> List<Family> {
   families
 }
 
-fn pick(edit rng: random.Rng, shapes: [Shape]) -> Shape { shapes[rng.below(shapes.size)] }
+fn random_shape(edit rng: random.Rng, shapes: [Shape]) -> Shape { shapes[rng.below(shapes.size)] }
 
 pub fn Game.is_over(self) -> Bool { @turn == @arrivals.size }
 

@@ -1,7 +1,7 @@
 // What the player is holding: one of a family's three shapes, or a stair, somewhere on the grid.
 import ./boot
 import ./plan { Room }
-import ./shape { Shape, Turns }
+import ./shape { Rotation, Shape }
 
 pub type Choice = Int where 0 <= it < 3
 
@@ -11,8 +11,8 @@ pub type Hand {
   pub readonly has_stair: Bool = false,
   // Whether the player has just looked for a place for this shape, and there was none.
   pub readonly fits_nowhere: Bool = false,
-  // How far the player has turned each of the shapes.
-  turns: [Turns; 3] = [0, 0, 0],
+  // How far the player has rotated each of the shapes.
+  rotations: [Rotation; 3] = [0, 0, 0],
   // The top left corner of what's being held.
   column: Int = 0,
   row: Int = boot.rows - 1,
@@ -26,16 +26,16 @@ pub fn Hand.new(offered: [Shape; 3]) -> Hand {
   hand
 }
 
-// Holds a room where it stands, turned as it stands.
+// Holds a room where it stands, rotated as it stands.
 pub fn Hand.over(offered: [Shape; 3], room: Room) -> Hand {
   claim identical(result.offered, offered) and not result.has_stair
 
   for choice in 0..3 {
-    for turns in 0..4 {
-      trial = offered[choice].turned_by(turns)
+    for rotation in 0..4 {
+      trial = offered[choice].rotated_by(rotation)
       (column, row) = first_place(trial, 0, squares => squares == room) else continue
       var hand = Hand { offered, choice, column, row }
-      hand.turns[choice] = turns
+      hand.rotations[choice] = rotation
       return hand
     }
   }
@@ -49,8 +49,8 @@ pub fn Hand.offer(edit self, offered: [Shape; 3]) {
   @settle()
 }
 
-// One of the three shapes, as the player has turned it.
-pub fn Hand.shape(self, choice: Choice) -> Shape { @offered[choice].turned_by(@turns[choice]) }
+// One of the three shapes, as the player has rotated it.
+pub fn Hand.shape(self, choice: Choice) -> Shape { @offered[choice].rotated_by(@rotations[choice]) }
 
 fn Hand.held_shape(self) -> Shape {
   if @has_stair { shape.one_square } else { @shape(@choice) }
@@ -78,9 +78,9 @@ pub fn Hand.choose(edit self, choice: Choice) {
   @settle()
 }
 
-pub fn Hand.turn(edit self) {
+pub fn Hand.rotate(edit self) {
   if @has_stair { return }
-  @turns[@choice] = (@turns[@choice] + 1) % 4
+  @rotations[@choice] = (@rotations[@choice] + 1) % 4
   @settle()
 }
 
@@ -89,16 +89,17 @@ pub fn Hand.toggle_stair(edit self) {
   @settle()
 }
 
-// Moves the chosen shape to the next place where it's allowed, in reading order, and turns it each
-// time that it has been all through the boot.
+// Moves the chosen shape to the next place where it's allowed, in reading order, and rotates it
+// each time that it has been all through the boot.
 pub fn Hand.find_place(edit self, is_allowed: fn(Room) -> Bool) {
   @choose(@choice)
   var first: Int = boot.square_at(@column, @row) + 1
   for lap in 0..=4 {
-    turns = (@turns[@choice] + lap) % 4
-    if first_place(@offered[@choice].turned_by(turns), first, is_allowed) is some((column, row)) {
+    rotation = (@rotations[@choice] + lap) % 4
+    if first_place(@offered[@choice].rotated_by(rotation), first, is_allowed)
+        is some((column, row)) {
       (@column, @row) = (column, row)
-      @turns[@choice] = turns
+      @rotations[@choice] = rotation
       return
     }
 

@@ -117,8 +117,8 @@ fn pictured(scene: Scene, choice: Int, paint: Str) -> List<Int> {
   spots
 }
 
-// The four ways to turn these cells, each as spots that are counted from its first.
-fn turnings(upright: [(Int, Int)]) -> List<List<Int>> {
+// The four ways to rotate these cells, each as spots that are counted from its first.
+fn rotations(upright: [(Int, Int)]) -> List<List<Int>> {
   var cells = copy upright, found = List<List<Int>>()
   for _ in 0..4 {
     cells = cells.map(((column, row)) => (-row, column))
@@ -137,7 +137,7 @@ test "the card shows the three shapes, and marks the one that's held, the way th
       spots = pictured(scene, choice, if is_held { "██" } else { "▒▒" })
       expect spots.size == 3 + choice and scene.text(5).contains("[{choice + 1}]") == is_held
       offered = scene.app.game.arrivals[scene.featured_turn()].shapes[choice]
-      expect turnings(offered.cells).has(spots.map(at => at - spots[0]))
+      expect rotations(offered.cells).has(spots.map(at => at - spots[0]))
       if is_held {
         expect spots.map(at => at - spots[0] + scene.held[0]) == scene.held
       }
@@ -239,7 +239,7 @@ fn true_forecast(before: Model, after: Model) -> Text {
 
 fn has_no_place(scene: Scene) -> Bool {
   built = scene.built.without_home(scene.featured())
-  for offsets in turnings(scene.held.map(at => (at % model.width, at / model.width))) {
+  for offsets in rotations(scene.held.map(at => (at % model.width, at / model.width))) {
     for first in scenes.spots_inside() {
       spots = offsets.map(offset => first + offset)
       if spots.all(at => 0 <= at < model.bare_boot.size)
@@ -302,7 +302,7 @@ test "no refusal asks for something that's drawn beside a side wall, wherever a 
   // The roofs are a path to the cuff, a ledge that leads nowhere, and a path with an eyelet on it.
   openings: List<List<Str>> = [["rlkkkkk"], [""], ["slllllllj", "1rrrhhk"]]
   tours = openings.flat_map(
-    opening => [0, 1, 2, 3].flat_map(turns => scenes.of_moving_tour(opening, turns))
+    opening => [0, 1, 2, 3].flat_map(rotation => scenes.of_moving_tour(opening, rotation))
   )
   var roofs_met = Set<Text>()
   for scene in tours + scenes.games.flat_map(script => scenes.of_game(script)) {

@@ -36,7 +36,7 @@ table tidying_move_for(roll: Int) -> Move {
 }
 
 fn hold_anywhere(edit app: App, edit rng: random.Rng) {
-  for _ in 0..rng.below(4) { app.turn() }
+  for _ in 0..rng.below(4) { app.rotate() }
   app.move_by(-12, -9)
 
   // At the top left corner, the squares show how much space there is to move in.

@@ -280,8 +280,8 @@ pub fn of_tour(key: Str) -> List<Scene> {
   player.seen
 }
 
-// Builds the Hoopers' home after these keys, picks it, turns it and carries it all over the grid.
-pub fn of_moving_tour(opening: [Str], turns: Size) -> List<Scene> {
+// Builds the Hoopers' home after these keys, picks it, rotates it and carries it all over the grid.
+pub fn of_moving_tour(opening: [Str], rotation: Size) -> List<Scene> {
   var player = Player(1)
   for keys in opening {
     player.press(keys)
@@ -289,7 +289,7 @@ pub fn of_moving_tour(opening: [Str], turns: Size) -> List<Scene> {
   }
 
   player.press("m")
-  player.press("r".repeat(turns) + "h".repeat(11) + "j".repeat(8))
+  player.press("r".repeat(rotation) + "h".repeat(11) + "j".repeat(8))
   player.tour()
   player.seen
 }

@@ -10,7 +10,7 @@ pub type Shape {
 }
 
 // A number of quarter turns.
-pub type Turns = Int where 0 <= it < 4
+pub type Rotation = Int where 0 <= it < 4
 
 pub const one_square: Shape = drawn("#")
 
@@ -36,7 +36,7 @@ fn drawn(rows: Str) -> Shape {
 }
 
 // A quarter turn clockwise.
-pub fn Shape.turned(self) -> Shape {
+pub fn Shape.rotated(self) -> Shape {
   Shape {
     width: @height,
     height: @width,
@@ -44,9 +44,9 @@ pub fn Shape.turned(self) -> Shape {
   }
 }
 
-pub fn Shape.turned_by(self, turns: Turns) -> Shape {
+pub fn Shape.rotated_by(self, rotation: Rotation) -> Shape {
   var shape = copy self
-  for _ in 0..turns { shape = shape.turned() }
+  for _ in 0..rotation { shape = shape.rotated() }
   shape
 }
 

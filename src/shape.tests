@@ -5,14 +5,14 @@ test "rooms have three, four or five squares" {
 }
 
 test "a turn is clockwise" {
-  expect drawn("#../###").turned().at(2, 1) == drawn("##/#./#.").at(2, 1)
+  expect drawn("#../###").rotated().at(2, 1) == drawn("##/#./#.").at(2, 1)
 }
 
 test "every shape stays in one piece as it turns, and is back after four turns" {
   for first in small + medium + large {
     var shape = first
     for _ in 0..4 {
-      shape = shape.turned()
+      shape = shape.rotated()
       room = shape.at(boot.columns - shape.width, boot.rows - shape.height)
       var joined: Room = [room[0]]
       for _ in room {

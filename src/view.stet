@@ -100,7 +100,7 @@ fn handle_placing_keys(edit app: App) {
   if ui.is_pressed(:char('1')) { app.choose(0) }
   if ui.is_pressed(:char('2')) { app.choose(1) }
   if ui.is_pressed(:char('3')) { app.choose(2) }
-  if ui.is_pressed(:char('r')) { app.turn() }
+  if ui.is_pressed(:char('r')) { app.rotate() }
   if ui.is_pressed(:char('f')) { app.find_place() }
 }
 
