@@ -1,4 +1,5 @@
-// What the player is holding, and what they can do with it. This knows nothing of the screen.
+// A game as it's being played: the move in hand, what can be undone, and which page is open. This
+// knows nothing of the keys or the screen.
 import ./boot { Square }
 import ./family { Family }
 import ./game { Game }
@@ -38,17 +39,12 @@ pub type App {
   }
 
   // Nothing but a move or an undo changes the game, or what there is to undo.
-  claim every method except [
-    build,
-    send_away,
-    take_down_spare_stairs,
-    undo,
-    advance_to,
-    switch_to,
-  ] { identical(@game, old @game) and identical(@past, old @past) }
+  claim every method except [make_move, send_away, tidy, undo, advance_to, switch_to] {
+    identical(@game, old @game) and identical(@past, old @past)
+  }
 
   // Nor does anything else that's done while picking disturb what was held for the newcomers.
-  claim every method except [build, send_away, undo, advance_to, switch_to] {
+  claim every method except [make_move, send_away, undo, advance_to, switch_to] {
     if old @picked is not none { identical(@newcomers_hand(), (old self).newcomers_hand()) }
   }
 
@@ -199,7 +195,7 @@ pub fn App.prospect(self) -> Prospect {
   claim if @picked is some(:stair(square)) {
     wanted = plan.without_stair(square)
     match result {
-      :allowed(next) => lets_everyone_out(wanted) and next.has_taken_down(@game, square)
+      :allowed(next) => lets_everyone_out(wanted) and next.has_taken_down_stair(@game, square)
       :refused(reason) => blames_first_shut_in(wanted, reason)
       :already_home => false
     }
@@ -212,7 +208,7 @@ pub fn App.prospect(self) -> Prospect {
     none => next.move_in(squares)
     some(:home(home)) if squares == next.layout.plan.rooms[home] => return :already_home
     some(:home(home)) => next.move_home(home, squares)
-    some(:stair(square)) => next.take_down(square)
+    some(:stair(square)) => next.take_down_stair(square)
   } catch refusal {
     return :refused(refusal)
   }
@@ -220,8 +216,9 @@ pub fn App.prospect(self) -> Prospect {
   :allowed(next)
 }
 
-// A refusal needs no report, since the screen shows it before the key is pressed.
-pub fn App.build(edit self) {
+// Does what the prospect offers. A refusal needs no report, since the screen shows it before the
+// key is pressed.
+pub fn App.make_move(edit self) {
   claim match (old self).prospect() {
     :allowed(next) => identical(@game, next) and @remembers(old self) and @picked is none
     :refused(_) => identical(self, old self)
@@ -244,7 +241,7 @@ pub fn App.send_away(edit self) {
   @advance_to(next)
 }
 
-pub fn App.take_down_spare_stairs(edit self) {
+pub fn App.tidy(edit self) {
   require @picked is none, not @game.is_over()
   claim @game.has_tidied(old @game)
   claim if @game.layout.stairs_left() > (old @game).layout.stairs_left() {
@@ -254,7 +251,7 @@ pub fn App.take_down_spare_stairs(edit self) {
   }
 
   var next = copy @game
-  next.take_down_spare_stairs()
+  next.tidy()
   if next.layout.plan != @game.layout.plan { @advance_to(next) }
 }
 

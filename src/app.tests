@@ -16,7 +16,7 @@ test "a room is built just where it's held, and the next family brings its own s
   var app = App.new(1)
   app.choose(1)
   held = app.held_squares()
-  app.build()
+  app.make_move()
   expect app.game.layout.plan.rooms == [held]
   expect app.shapes() == app.game.arrivals[1].shapes and app.hand.choice == 0
 }
@@ -25,7 +25,7 @@ test "a refused room changes nothing" {
   var app = App.new(1)
   app.move_by(20, -20)
   before = copy app
-  app.build()
+  app.make_move()
   expect app.prospect() is :refused(:outside_boot) and app == before
 }
 
@@ -34,17 +34,17 @@ test "a stair doesn't use up the family's turn" {
   app.rotate()
   turned = app.shapes()
   app.toggle_stair()
-  app.build()
+  app.make_move()
   expect app.game.turn == 0 and app.game.layout.stairs_left() == 5 and app.shapes() == turned
 }
 
 test "rooms, stairs and sending a family away can all be undone" {
   var app = App.new(1)
-  app.build()
+  app.make_move()
   app.send_away()
   app.toggle_stair()
   app.move_by(5, 0)
-  app.build()
+  app.make_move()
   app.undo()
   expect app.game.turn == 2 and app.game.layout.stairs_left() == 6
   for _ in 0..3 { app.undo() }
@@ -72,14 +72,14 @@ fn App.check_finding(edit self) {
 
 test "finding a place visits every allowed one, and no other" {
   var app = App.new(1)
-  app.build()
+  app.make_move()
   app.choose(each(0, 1, 2))
   app.check_finding()
 }
 
 test "it does the same for a picked home, and includes the place that it has" {
   var app = App.new(1)
-  app.build()
+  app.make_move()
   app.pick_next()
   app.choose(each(0, 1, 2))
   app.check_finding()
@@ -93,7 +93,7 @@ test "a picked home is turned as it stands, and its other shapes as they were of
   for _ in 0..each(0..4) { app.rotate() }
   app.find_place()
   standing = app.hand.shape(2)
-  app.build()
+  app.make_move()
   app.pick_next()
   expect app.shapes() == [offered[0], offered[1], standing] and app.hand.choice == 2
 }

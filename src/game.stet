@@ -143,7 +143,7 @@ pub spec fn Game.has_added_stair(self, before: Game, square: Square) -> Bool {
 }
 
 // Whether this is `before` with just this one stair gone.
-pub spec fn Game.has_taken_down(self, before: Game, square: Square) -> Bool {
+pub spec fn Game.has_taken_down_stair(self, before: Game, square: Square) -> Bool {
   (had, kept) = (before.layout.plan.stairs, @layout.plan.stairs)
   kept.size == had.size - 1
     and (every other: Square { kept.has(other) == (had.has(other) and other != square) })
@@ -198,19 +198,19 @@ pub fn Game.build_stair(edit self, square: Square) {
   @layout = @layout.with_stair(square)
 }
 
-pub fn Game.take_down(edit self, square: Square) {
+pub fn Game.take_down_stair(edit self, square: Square) {
   proved require @layout.plan.stairs.has(square)
 
   spec wanted = (old @layout).plan.without_stair(square)
   claim if fails { identical(self, old self) }
   claim succeeds == lets_everyone_out(wanted)
-  claim if succeeds { @has_taken_down(old self, square) }
+  claim if succeeds { @has_taken_down_stair(old self, square) }
   claim if fails Refusal(reason) { blames_first_shut_in(wanted, reason) }
 
   @layout = @layout.without_stair(square)
 }
 
-pub fn Game.take_down_spare_stairs(edit self) {
+pub fn Game.tidy(edit self) {
   claim @has_tidied(old self)
   claim @layout.plan == (old @layout).plan or @layout.stairs_left() > (old @layout).stairs_left()
 
@@ -219,7 +219,7 @@ pub fn Game.take_down_spare_stairs(edit self) {
   claim @score() >= (old self).score()
 
   spec before = self
-  @layout = spare.taken_down(@layout)
+  @layout = spare.tidied(@layout)
   proof lost_stairs_cost_no_points(self, before)
 }
 

@@ -35,7 +35,7 @@ test "taking a stair down can lengthen a climb, and takes nobody's turn" {
   game.move_in(squares([(8, 6), (8, 7), (9, 7)]))
   expect game.households()[0].has(:short_climb)
 
-  game.take_down(boot.square_at(10, 8))
+  game.take_down_stair(boot.square_at(10, 8))
   expect game.households()[0].home?.climb == some(6)
   expect game.turn == 1 and game.layout.stairs_left() == 5
 }
@@ -57,6 +57,6 @@ test "taking the spare stairs down quiets a home, and takes no turn and no remov
   for square in squares([(0, 7), (2, 7)]) { game.build_stair(square) }
   expect game.households()[0].home?.noise == some(2)
 
-  game.take_down_spare_stairs()
+  game.tidy()
   expect game.households()[0].home?.noise == some(0) and game == before
 }

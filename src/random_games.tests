@@ -61,7 +61,7 @@ fn play(edit app: App, edit rng: random.Rng, model: Model, move: Move) -> Model?
   if move is :stair { app.toggle_stair() }
   hold_anywhere(edit app, edit rng)
   spots = app.held_squares().map(square => spot(square))
-  app.build()
+  app.make_move()
   if move is :stair { model.with_stair(spots[0]) } else { model.with_room(spots) }
 }
 
@@ -85,7 +85,7 @@ fn rearrange(edit app: App, edit rng: random.Rng, model: Model, move: Move) -> M
     }
   }
 
-  app.build()
+  app.make_move()
   expect (app.picked is none) == (next is not none)
   app.drop_pick()
   expect app.hand == held
@@ -99,13 +99,13 @@ fn climbs(app: App) -> List<Size?> {
 // Takes down the spare stairs. Returns none if that changes nothing.
 fn tidy(edit app: App, model: Model) -> Model? {
   before = copy app
-  app.take_down_spare_stairs()
+  app.tidy()
   expect app.hand == before.hand
 
   // Whatever the model makes of it, t does no harm, and leaves nothing for a second t.
   expect climbs(app) == climbs(before) and app.game.score() >= before.game.score()
   once = copy app
-  app.take_down_spare_stairs()
+  app.tidy()
   expect app == once
 
   next = model.without_spare_stairs()

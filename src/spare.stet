@@ -1,4 +1,4 @@
-// The stairs that nobody's shortest way out uses.
+// Tidying, which is what t does: it takes down the stairs that nobody's shortest way out uses.
 import ./boot { Square, square_count }
 import ./comfort { has_only_lost_stairs }
 import ./layout { Layout }
@@ -32,9 +32,11 @@ fn trodden_by(layout: Layout, home: Size) -> List<Bool> {
   outward = layout.plan.shortest_walks()
   climb = layout.ways_out[home].size
   prove every square: Square {
-    if make_up(homeward[square], outward[square], climb) { plan.is_on_way_out(room, square) }
+    if join_within_climb(homeward[square], outward[square], climb) {
+      plan.is_on_way_out(room, square)
+    }
   } by {
-    if make_up(homeward[square], outward[square], climb) {
+    if join_within_climb(homeward[square], outward[square], climb) {
       two_walks_make_a_way(plan, room, layout.ways_out[home], homeward[square], outward[square])
     }
   }
@@ -42,7 +44,9 @@ fn trodden_by(layout: Layout, home: Size) -> List<Bool> {
   // A way that passes through a square is two walks from there, one to the door and one outside.
   prove every way: [Square] {
     every at, square in way {
-      if plan.is_shortest_way_out(room, way) { make_up(homeward[square], outward[square], climb) }
+      if plan.is_shortest_way_out(room, way) {
+        join_within_climb(homeward[square], outward[square], climb)
+      }
     }
   } by {
     if plan.is_shortest_way_out(room, way) {
@@ -52,11 +56,14 @@ fn trodden_by(layout: Layout, home: Size) -> List<Bool> {
     }
   }
 
-  List.filled_by(square_count, square => make_up(homeward[square], outward[square], climb))
+  List.filled_by(
+    square_count,
+    square => join_within_climb(homeward[square], outward[square], climb),
+  )
 }
 
 // Whether two walks from the same square, which both count it, are together as short as the climb.
-fn make_up(back: [Square], on: [Square], climb: Size) -> Bool {
+fn join_within_climb(back: [Square], on: [Square], climb: Size) -> Bool {
   back.size > 0 and on.size > 0 and back.size + on.size - 1 <= climb
 }
 
@@ -87,7 +94,7 @@ pub spec fn is_in_use(plan: Plan, stair: Square) -> Bool {
   }
 }
 
-fn stairs_in(layout: Layout) -> List<Square> {
+fn spare_stairs(layout: Layout) -> List<Square> {
   claim every stair: Square {
     result.has(stair) == (layout.plan.stairs.has(stair) and not is_in_use(layout.plan, stair))
   }
@@ -116,7 +123,7 @@ spec fn has_same_ways_out(after: Plan, before: Plan) -> Bool {
   }
 }
 
-pub fn taken_down(layout: Layout) -> Layout {
+pub fn tidied(layout: Layout) -> Layout {
   claim is_tidied(result.plan, layout.plan) and has_same_ways_out(result.plan, layout.plan)
   claim has_only_lost_stairs(result, layout)
   claim result.plan == layout.plan or result.plan.stairs.size < layout.plan.stairs.size
@@ -124,7 +131,7 @@ pub fn taken_down(layout: Layout) -> Layout {
     result.plan == layout.plan
   }
 
-  spare = stairs_in(layout)
+  spare = spare_stairs(layout)
   proof ways_out_stay_the_same(layout.plan.without_stairs(spare), layout)
   layout.without_stairs(spare)
 }
@@ -173,10 +180,10 @@ proof fn no_way_is_gained(fewer: Plan, more: Plan) {
 }
 
 // The first time leaves every shortest way out as it was, and so every stair that's left in use.
-pub proof fn a_second_time_takes_nothing(layout: Layout) {
-  claim taken_down(taken_down(layout)).plan == taken_down(layout).plan
+pub proof fn tidying_twice_takes_nothing_more(layout: Layout) {
+  claim tidied(tidied(layout)).plan == tidied(layout).plan
 
-  spec once = taken_down(layout).plan
+  spec once = tidied(layout).plan
   prove every square: Square { is_trodden(once, square) == is_trodden(layout.plan, square) }
   prove every stair in once.stairs { is_in_use(once, stair) }
 }

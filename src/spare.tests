@@ -1,8 +1,8 @@
 import ./sketches { built, squares }
 
 test "with nobody housed, every stair is spare" {
-  expect stairs_in(built(8, "#.#")) == squares([(0, 8), (2, 8)])
-  expect stairs_in(Layout.new()) == []
+  expect spare_stairs(built(8, "#.#")) == squares([(0, 8), (2, 8)])
+  expect spare_stairs(Layout.new()) == []
 }
 
 test "a stair that a way out passes through isn't spare, even if nobody climbs it" {
@@ -10,7 +10,7 @@ test "a stair that a way out passes through isn't spare, even if nobody climbs i
     ..#....|
     #aaa#....#.>
     """)
-  expect stairs_in(layout) == squares([(2, 7), (0, 8)])
+  expect spare_stairs(layout) == squares([(2, 7), (0, 8)])
 }
 
 test "a stair on any of several equally short ways isn't spare" {
@@ -19,7 +19,7 @@ test "a stair on any of several equally short ways isn't spare" {
     ...##
     ...###.....>
     """)
-  expect stairs_in(layout) == []
+  expect spare_stairs(layout) == []
 }
 
 test "equally short ways may begin at different doors, and end at different exits" {
@@ -30,7 +30,7 @@ test "equally short ways may begin at different doors, and end at different exit
     .....a.|....
     .....a#....>
     """)
-  expect layout.ways_out[0].size == 6 and stairs_in(layout) == []
+  expect layout.ways_out[0].size == 6 and spare_stairs(layout) == []
 }
 
 test "a stair on a way that's just one square longer is spare" {
@@ -41,7 +41,7 @@ test "a stair on a way that's just one square longer is spare" {
     .....a.|....
     .....a#....>
     """)
-  expect layout.ways_out[0].size == 6 and stairs_in(layout) == squares([(3, 4), (3, 5), (3, 6)])
+  expect layout.ways_out[0].size == 6 and spare_stairs(layout) == squares([(3, 4), (3, 5), (3, 6)])
 }
 
 test "a stair has to be spare for every family" {
@@ -52,12 +52,12 @@ test "a stair has to be spare for every family" {
     .......|....
     bbb..#.....>
     """)
-  expect stairs_in(layout) == squares([(0, 6)])
+  expect spare_stairs(layout) == squares([(0, 6)])
 }
 
 test "every spare stair comes down, and no other" {
-  expect taken_down(built(8, "#aaa#....#")) == built(8, ".aaa#....#")
-  expect taken_down(built(8, "######")) == Layout.new()
+  expect tidied(built(8, "#aaa#....#")) == built(8, ".aaa#....#")
+  expect tidied(built(8, "######")) == Layout.new()
 }
 
 // The room's only door opens onto the top of a stair, next to the lace.
@@ -68,9 +68,9 @@ const ledge = """
 
 test "a stair stays if a family would be shut in without its top, and the rest come down" {
   layout = built(2, "{ledge}\n#...#")
-  expect stairs_in(layout) == squares([(0, 4), (4, 4)])
-  expect taken_down(layout) == built(2, ledge)
-  expect taken_down(built(2, ledge)) == built(2, ledge)
+  expect spare_stairs(layout) == squares([(0, 4), (4, 4)])
+  expect tidied(layout) == built(2, ledge)
+  expect tidied(built(2, ledge)) == built(2, ledge)
 }
 
 test "it stays even if they have another, longer way" {
@@ -79,7 +79,7 @@ test "it stays even if they have another, longer way" {
     .a#|.o
     .aa|..
     """)
-  expect layout.ways_out[0].size == 2 and taken_down(layout) == layout
+  expect layout.ways_out[0].size == 2 and tidied(layout) == layout
 }
 
 test "the stair that stays is the one in use, and not those of a longer way" {
@@ -89,7 +89,7 @@ test "the stair that stays is the one in use, and not those of a longer way" {
     .a.|..
     .a#|.o
     """)
-  expect taken_down(layout).plan.stairs == squares([(2, 1)])
+  expect tidied(layout).plan.stairs == squares([(2, 1)])
 }
 
 test "of two stairs whose tops would do equally well, both stay" {
@@ -97,7 +97,7 @@ test "of two stairs whose tops would do equally well, both stay" {
     aa.^.a
     ..#|#o
     """)
-  expect taken_down(layout) == layout
+  expect tidied(layout) == layout
 }
 
 test "a stair is spare if the way above it has a lace or a stair of its own" {
@@ -106,9 +106,9 @@ test "a stair is spare if the way above it has a lace or a stair of its own" {
     aa#|.o
     ..##...
     """)
-  expect stairs_in(layout) == squares([(2, 4), (3, 4)])
+  expect spare_stairs(layout) == squares([(2, 4), (3, 4)])
 }
 
 test "a stair in the top row has no top to stand on" {
-  expect stairs_in(built(0, "#a#^#")) == squares([(0, 0), (4, 0)])
+  expect spare_stairs(built(0, "#a#^#")) == squares([(0, 0), (4, 0)])
 }

@@ -80,16 +80,16 @@ fn is_either_pressed(key: Key, letter: Char) -> Bool {
 
 fn handle_picked_keys(edit app: App) {
   if app.picked is some(:home(_)) { handle_placing_keys(edit app) }
-  if is_either_pressed(:enter, ' ') { app.build() }
+  if is_either_pressed(:enter, ' ') { app.make_move() }
   if is_either_pressed(:escape, 'u') { app.drop_pick() }
 }
 
 fn handle_building_keys(edit app: App) {
   handle_placing_keys(edit app)
   if ui.is_pressed(:char('s')) { app.toggle_stair() }
-  if is_either_pressed(:enter, ' ') { app.build() }
+  if is_either_pressed(:enter, ' ') { app.make_move() }
   if ui.is_pressed(:char('x')) { app.send_away() }
-  if ui.is_pressed(:char('t')) { app.take_down_spare_stairs() }
+  if ui.is_pressed(:char('t')) { app.tidy() }
 }
 
 fn handle_placing_keys(edit app: App) {

@@ -47,7 +47,7 @@ test "the longest forecast is shortened to fit the screen" {
   game.move_in(squares([(7, 7), (8, 7), (9, 7)]))
   game.move_in(squares([(8, 5), (8, 6), (9, 6)]))
   before = copy game
-  game.take_down(boot.square_at(10, 8))
+  game.take_down_stair(boot.square_at(10, 8))
   line = forecast(before, game)
   expect line == "Take this stair down: -10. The Hoopers would lose their short climb. (1 more.)"
   expect line.size < 80
