@@ -10,8 +10,8 @@ import ./layout {
 }
 import ./plan { Room }
 
-// Something that's already built, which the player may change. A home is its room's index.
-pub type Pick = home(Size) | stair(Square)
+// Something that's already built, which the player may change.
+pub type Pick = home(room_index: Size) | stair(Square)
 
 pub type App {
   pub readonly game: Game,
@@ -30,9 +30,9 @@ pub type App {
   claim if @picked is some(pick) { can_pick(@game, pick) }
 
   // What's held for a picked home is one of its own family's three shapes.
-  claim if @picked is some(:home(home)) {
+  claim if @picked is some(:home(room_index)) {
     not @hand.has_stair and every arrival in @game.arrivals {
-      if @game.residents.get(home) == some(arrival.family) {
+      if @game.residents.get(room_index) == some(arrival.family) {
         identical(@hand.offered, arrival.shapes)
       }
     }
@@ -62,7 +62,7 @@ spec fn App.newcomers_hand(self) -> Hand { @set_aside else @hand }
 
 // The turn of the family on the card, which is the picked home's or else the newcomers'.
 pub fn App.featured_turn(self) -> Size {
-  if @picked is some(:home(home)) { @game.turn_of(home) } else { @game.turn }
+  if @picked is some(:home(room_index)) { @game.turn_of(room_index) } else { @game.turn }
 }
 
 pub fn App.featured_family(self) -> Family { @game.arrivals[@featured_turn()].family }
@@ -82,8 +82,8 @@ pub fn App.find_place(edit self) {
 }
 
 fn is_allowed(layout: Layout, picked: Pick?, room: Room) -> Bool {
-  if picked is some(:home(home)) {
-    _ = layout.with_room_moved(home, room) catch _ { return false }
+  if picked is some(:home(room_index)) {
+    _ = layout.with_room_moved(room_index, room) catch _ { return false }
   } else {
     _ = layout.with_room(room) catch _ { return false }
   }
@@ -93,7 +93,7 @@ fn is_allowed(layout: Layout, picked: Pick?, room: Room) -> Bool {
 
 spec fn can_pick(game: Game, pick: Pick) -> Bool {
   not game.is_over() and match pick {
-    :home(home) => home < game.residents.size and game.removals < 3
+    :home(room_index) => room_index < game.residents.size and game.removals < 3
     :stair(square) => game.layout.plan.stairs.has(square)
   }
 }
@@ -104,7 +104,7 @@ fn picks(game: Game) -> List<Pick> {
 
   if game.is_over() { return [] }
   movable = if game.removals_left() > 0 { game.residents.size } else { 0 }
-  List.filled_by(movable, home => Pick.home(home))
+  List.filled_by(movable, room_index => Pick.home(room_index))
     + game.layout.plan.stairs.sorted().map(square => Pick.stair(square))
 }
 
@@ -137,8 +137,11 @@ fn App.pick(edit self, wanted: Pick?) {
   if wanted is none { return }
   @picked = wanted
   @set_aside = @hand
-  if wanted is some(:home(home)) {
-    @hand = Hand.over(@game.arrivals[@game.turn_of(home)].shapes, @game.layout.plan.rooms[home])
+  if wanted is some(:home(room_index)) {
+    @hand = Hand.over(
+      @game.arrivals[@game.turn_of(room_index)].shapes,
+      @game.layout.plan.rooms[room_index],
+    )
   }
 
   @hand.settle()
@@ -182,13 +185,14 @@ pub fn App.prospect(self) -> Prospect {
     }
   }
 
-  claim if @picked is some(:home(home)) {
-    wanted = plan.with_room_moved(home, held)
+  claim if @picked is some(:home(room_index)) {
+    wanted = plan.with_room_moved(room_index, held)
     match result {
-      :allowed(next) =>
-        held != plan.rooms[home] and is_legal(wanted) and next.has_moved_home(@game, home, held)
-      :refused(reason) => not is_legal(wanted) and blames_rightly(wanted, home, reason)
-      :already_home => held == plan.rooms[home]
+      :allowed(next) => held != plan.rooms[room_index]
+        and is_legal(wanted)
+        and next.has_moved_home(@game, room_index, held)
+      :refused(reason) => not is_legal(wanted) and blames_rightly(wanted, room_index, reason)
+      :already_home => held == plan.rooms[room_index]
     }
   }
 
@@ -206,8 +210,8 @@ pub fn App.prospect(self) -> Prospect {
   match @picked {
     none if @hand.has_stair => next.build_stair(squares[0])
     none => next.move_in(squares)
-    some(:home(home)) if squares == next.layout.plan.rooms[home] => return :already_home
-    some(:home(home)) => next.move_home(home, squares)
+    some(:home(room_index)) if squares == next.layout.plan.rooms[room_index] => return :already_home
+    some(:home(room_index)) => next.move_home(room_index, squares)
     some(:stair(square)) => next.take_down_stair(square)
   } catch refusal {
     return :refused(refusal)

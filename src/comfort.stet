@@ -24,23 +24,28 @@ pub fn Comfort.grants(self, wish: Wish) -> Bool {
 }
 
 // Whether this is what the boot, as it stands, makes of the room that has this index.
-pub spec fn is_comfort_of(layout: Layout, residents: [Family], room: Int, home: Comfort) -> Bool {
-  0 <= room < layout.plan.rooms.size == residents.size
-    and home.squares == layout.plan.rooms[room].size
-    and daylight.is_light_of(layout.plan, layout.plan.rooms[room], home.light)
-    and home.noise == noise_heard(layout.plan, residents, room)
-    and home.climb == layout.ways_out[room].size
+pub spec fn is_comfort_of(
+  layout: Layout,
+  residents: [Family],
+  room_index: Int,
+  home: Comfort,
+) -> Bool {
+  0 <= room_index < layout.plan.rooms.size == residents.size
+    and home.squares == layout.plan.rooms[room_index].size
+    and daylight.is_light_of(layout.plan, layout.plan.rooms[room_index], home.light)
+    and home.noise == noise_heard(layout.plan, residents, room_index)
+    and home.climb == layout.ways_out[room_index].size
 }
 
 // This and the other specs spell out the README's numbers, so that they don't follow a slip in
 // the code's constants or helpers.
-spec fn noise_heard(plan: Plan, residents: [Family], room: Int) -> Int {
-  require 0 <= room < plan.rooms.size == residents.size
+spec fn noise_heard(plan: Plan, residents: [Family], room_index: Int) -> Int {
+  require 0 <= room_index < plan.rooms.size == residents.size
 
-  own = plan.rooms[room]
+  own = plan.rooms[room_index]
   stairs = plan.stairs.count(stair => share_a_wall(own, [stair]))
   stairs + range_list(0, residents.size).sum(other => {
-    if other == room or not share_a_wall(own, plan.rooms[other]) {
+    if other == room_index or not share_a_wall(own, plan.rooms[other]) {
       0
     } else if residents[other].is_loud {
       2
@@ -73,14 +78,14 @@ pub fn measure(layout: Layout, residents: [Family]) -> List<Comfort> {
 }
 
 // A neighbor counts once, however long the shared wall is. Stairs creak, but laces don't.
-fn noise(plan: Plan, residents: [Family], home: Size) -> Int {
-  require home < plan.rooms.size, residents.size == plan.rooms.size
-  claim result == noise_heard(plan, residents, home)
+fn noise(plan: Plan, residents: [Family], room_index: Size) -> Int {
+  require room_index < plan.rooms.size, residents.size == plan.rooms.size
+  claim result == noise_heard(plan, residents, room_index)
 
-  room = plan.rooms[home]
+  room = plan.rooms[room_index]
   var total: Int = plan.stairs.count(stair => borders(room, stair))
   for other, neighbor in residents {
-    if other != home and plan.rooms[other].any(square => borders(room, square)) {
+    if other != room_index and plan.rooms[other].any(square => borders(room, square)) {
       total += if neighbor.is_loud { 2 } else { 1 }
     }
   }
@@ -145,19 +150,20 @@ pub proof fn a_better_home_never_scores_less(family: Family, worse: Comfort, bet
 pub spec fn has_only_lost_stairs(after: Layout, before: Layout) -> Bool {
   after.plan.rooms == before.plan.rooms
     and after.plan.stairs == before.plan.stairs.filter(stair => after.plan.stairs.has(stair))
-    and every home, way in after.ways_out { way.size == before.ways_out[home].size }
+    and every room_index, way in after.ways_out { way.size == before.ways_out[room_index].size }
 }
 
 pub proof fn lost_stairs_only_lessen_noise(
   after: Layout,
   before: Layout,
   residents: [Family],
-  room: Int,
+  room_index: Int,
   now: Comfort,
   was: Comfort,
 ) {
   require has_only_lost_stairs(after, before)
-  require is_comfort_of(after, residents, room, now), is_comfort_of(before, residents, room, was)
+  require is_comfort_of(after, residents, room_index, now),
+    is_comfort_of(before, residents, room_index, was)
   claim now.squares == was.squares and now.climb == was.climb
   claim now.light == was.light
   claim now.noise <= was.noise

@@ -43,8 +43,8 @@ pub type Game {
   }
 
   // Homes stay in their families' order of arrival.
-  claim every home, family in @residents {
-    every earlier in 0..home { arrives_before(@arrivals, @residents[earlier], family) }
+  claim every room_index, family in @residents {
+    every earlier in 0..room_index { arrives_before(@arrivals, @residents[earlier], family) }
   }
 
 spec fn arrives_before(arrivals: [Arrival], first: Family, second: Family) -> Bool {
@@ -103,12 +103,12 @@ pub fn Game.newcomer(self) -> Arrival {
   @arrivals[@turn]
 }
 
-// The turn in which the family that lives in this home arrived.
-pub fn Game.turn_of(self, home: Size) -> Size {
-  require home < @residents.size
-  claim result < @turn and @arrivals[result].family == @residents[home]
+// The turn in which the family that lives in this room arrived.
+pub fn Game.turn_of(self, room_index: Size) -> Size {
+  require room_index < @residents.size
+  claim result < @turn and @arrivals[result].family == @residents[room_index]
 
-  @arrivals.find_where(arrival => arrival.family == @residents[home])
+  @arrivals.find_where(arrival => arrival.family == @residents[room_index])
     else panic("every resident has arrived")
 }
 
@@ -124,11 +124,11 @@ pub spec fn Game.has_housed(self, before: Game, room: Room) -> Bool {
 }
 
 // Whether this is `before` with one home moved to this room, which uses one removal.
-pub spec fn Game.has_moved_home(self, before: Game, home: Int, room: Room) -> Bool {
+pub spec fn Game.has_moved_home(self, before: Game, room_index: Int, room: Room) -> Bool {
   earlier = before.layout.plan
   @layout.plan.rooms.size == earlier.rooms.size
     and (every i, now in @layout.plan.rooms {
-      now == if i == home { room } else { earlier.rooms[i] }
+      now == if i == room_index { room } else { earlier.rooms[i] }
     })
     and @layout.plan.stairs == earlier.stairs
     and @removals == before.removals + 1
@@ -177,16 +177,16 @@ pub fn Game.move_in(edit self, room: Room) {
   @turn += 1
 }
 
-pub fn Game.move_home(edit self, home: Size, room: Room) {
-  require home < @residents.size, @removals_left() > 0
+pub fn Game.move_home(edit self, room_index: Size, room: Room) {
+  require room_index < @residents.size, @removals_left() > 0
 
-  spec wanted = (old @layout).plan.with_room_moved(home, room)
+  spec wanted = (old @layout).plan.with_room_moved(room_index, room)
   claim if fails { identical(self, old self) }
   claim succeeds == is_legal(wanted)
-  claim if succeeds { @has_moved_home(old self, home, room) }
-  claim if fails Refusal(reason) { blames_rightly(wanted, home, reason) }
+  claim if succeeds { @has_moved_home(old self, room_index, room) }
+  claim if fails Refusal(reason) { blames_rightly(wanted, room_index, reason) }
 
-  @layout = @layout.with_room_moved(home, room)
+  @layout = @layout.with_room_moved(room_index, room)
   @removals += 1
 }
 
@@ -215,7 +215,10 @@ pub fn Game.tidy(edit self) {
   claim @layout.plan == (old @layout).plan or @layout.stairs_left() > (old @layout).stairs_left()
 
   // Whichever stairs count as spare, nobody is the worse for losing them.
-  claim every home, way in @layout.ways_out { way.size == (old @layout).ways_out[home].size }
+  claim every room_index, way in @layout.ways_out {
+    way.size == (old @layout).ways_out[room_index].size
+  }
+
   claim @score() >= (old self).score()
 
   spec before = self
@@ -231,11 +234,11 @@ proof fn lost_stairs_cost_no_points(after: Game, before: Game) {
   spec later = after.households()
   spec earlier = before.households()
   prove every i, household in earlier { later[i].earnings() >= household.earnings() } by {
-    if before.residents.find(household.family) is some(room)
+    if before.residents.find(household.family) is some(room_index)
         and later[i].home is some(now)
         and household.home is some(was) {
       comfort.lost_stairs_only_lessen_noise(
-        after.layout, before.layout, before.residents, room, now, was,
+        after.layout, before.layout, before.residents, room_index, now, was,
       )
     }
   }
@@ -254,8 +257,10 @@ pub fn Game.households(self) -> List<Household> {
   claim result.size == @arrivals.size
   claim every i, household in result { household.family == @arrivals[i].family }
   claim every household in result {
-    if @residents.find(household.family) is some(room) {
-      household.home is some(home) and home.climb == @layout.ways_out[room].size and home.light > 0
+    if @residents.find(household.family) is some(room_index) {
+      household.home is some(home)
+        and home.climb == @layout.ways_out[room_index].size
+        and home.light > 0
     } else {
       household.home is none
     }
@@ -266,10 +271,11 @@ pub fn Game.households(self) -> List<Household> {
     any household in result { household.family == family }
   }
 
-  claim every room, family in @residents {
+  claim every room_index, family in @residents {
     every household in result {
       if household.family == family {
-        household.home is some(home) and comfort.is_comfort_of(@layout, @residents, room, home)
+        household.home is some(home)
+          and comfort.is_comfort_of(@layout, @residents, room_index, home)
       }
     }
   }
@@ -277,7 +283,7 @@ pub fn Game.households(self) -> List<Household> {
   homes = comfort.measure(@layout, @residents)
   @arrivals.map(arrival => Household {
     family: arrival.family,
-    home: @residents.find(arrival.family).map(room => homes[room]),
+    home: @residents.find(arrival.family).map(room_index => homes[room_index]),
   })
 }
 

@@ -35,37 +35,38 @@ pub spec fn has_place_for_stair(plan: Plan, square: Square) -> Bool {
 
 pub type Refusal =
   | outside_boot
-  | on_room(room: Size)
+  | on_room(room_index: Size)
   | on_stair
   | no_doorstep
   | dead_end
-  | shuts_in(room: Size)
+  | shuts_in(room_index: Size)
   | on_lace
   | no_stairs_left
 
-// Whether this is a true reason to refuse the room at `own` in the wanted plan, and names another
-// home of which it's true.
-pub spec fn blames_rightly(wanted: Plan, own: Int, reason: Refusal) -> Bool {
-  room = wanted.rooms.get(own) else return false
+// Whether this is a true reason to refuse the room at `own_index` in the wanted plan, and names
+// another home of which it's true.
+pub spec fn blames_rightly(wanted: Plan, own_index: Int, reason: Refusal) -> Bool {
+  room = wanted.rooms.get(own_index) else return false
   match reason {
     :outside_boot => any square in room { not boot.feature(square).is_inside }
-    :on_room(index) => index < wanted.rooms.size
-      and index != own
-      and any square in room { wanted.rooms[index].has(square) }
+    :on_room(room_index) => room_index < wanted.rooms.size
+      and room_index != own_index
+      and any square in room { wanted.rooms[room_index].has(square) }
     :on_stair => any square in room { wanted.stairs.has(square) }
     :no_doorstep | :dead_end => wanted.is_shut_in(room)
-    :shuts_in(index) =>
-      index < wanted.rooms.size and index != own and wanted.is_shut_in(wanted.rooms[index])
+    :shuts_in(room_index) => room_index < wanted.rooms.size
+      and room_index != own_index
+      and wanted.is_shut_in(wanted.rooms[room_index])
     :on_lace | :no_stairs_left => false
   }
 }
 
 // Whether this reason names the first of the rooms that have no way out.
 pub spec fn blames_first_shut_in(wanted: Plan, reason: Refusal) -> Bool {
-  :shuts_in(index) = reason else return false
-  index < wanted.rooms.size
-    and wanted.is_shut_in(wanted.rooms[index])
-    and every i in 0..index { not wanted.is_shut_in(wanted.rooms[i]) }
+  :shuts_in(room_index) = reason else return false
+  room_index < wanted.rooms.size
+    and wanted.is_shut_in(wanted.rooms[room_index])
+    and every i in 0..room_index { not wanted.is_shut_in(wanted.rooms[i]) }
 }
 
 pub fn Layout.new() -> Layout {
@@ -85,7 +86,10 @@ fn obstacle(plan: Plan, square: Square) -> Refusal? {
   claim (result is none) == (plan.is_open(square) and not plan.stairs.has(square))
 
   if not boot.feature(square).is_inside { return :outside_boot }
-  if plan.rooms.find_where(room => room.has(square)) is some(index) { return :on_room(index) }
+  if plan.rooms.find_where(room => room.has(square)) is some(room_index) {
+    return :on_room(room_index)
+  }
+
   if plan.stairs.has(square) { :on_stair } else { none }
 }
 
@@ -103,37 +107,42 @@ pub fn Layout.with_room(self, room: Room) -> Layout {
   with_ways_out(plan, @plan.rooms.size)
 }
 
-pub fn Layout.with_room_moved(self, index: Size, room: Room) -> Layout {
-  require index < @plan.rooms.size
+pub fn Layout.with_room_moved(self, room_index: Size, room: Room) -> Layout {
+  require room_index < @plan.rooms.size
 
-  spec wanted = @plan.with_room_moved(index, room)
+  spec wanted = @plan.with_room_moved(room_index, room)
   claim succeeds == is_legal(wanted)
   claim if succeeds { result.plan == wanted }
-  claim if fails Refusal(reason) { blames_rightly(wanted, index, reason) }
+  claim if fails Refusal(reason) { blames_rightly(wanted, room_index, reason) }
 
-  vacated = @plan.with_room_moved(index, [])
+  vacated = @plan.with_room_moved(room_index, [])
   for square in room {
     if obstacle(vacated, square) is some(refusal) { fail refusal }
   }
 
-  with_ways_out(@plan.with_room_moved(index, room), index)
+  with_ways_out(@plan.with_room_moved(room_index, room), room_index)
 }
 
-// Refuses the new room at `own` if it leaves a neighbor with no way out, or else its own family.
-fn with_ways_out(take plan: Plan, own: Size) -> Layout {
-  proved require own < plan.rooms.size and fits(plan)
+// Refuses the new room at `own_index` if it leaves a neighbor with no way out, or else its own
+// family.
+fn with_ways_out(take plan: Plan, own_index: Size) -> Layout {
+  proved require own_index < plan.rooms.size and fits(plan)
   proved require plan.stairs.size <= stair_supply and plan.stairs.all_distinct(square => square)
   claim succeeds == lets_everyone_out(plan)
   claim if succeeds { result.plan == plan }
-  claim if fails Refusal(reason) { blames_rightly(plan, own, reason) }
+  claim if fails Refusal(reason) { blames_rightly(plan, own_index, reason) }
 
   ways_out = plan.ways_out()
-  for index, route in ways_out {
-    if index != own and route.is_empty() { fail Refusal.shuts_in(index) }
+  for room_index, route in ways_out {
+    if room_index != own_index and route.is_empty() { fail Refusal.shuts_in(room_index) }
   }
 
-  if ways_out[own].is_empty() {
-    fail if plan.has_doorstep(plan.rooms[own]) { Refusal.dead_end } else { Refusal.no_doorstep }
+  if ways_out[own_index].is_empty() {
+    fail if plan.has_doorstep(plan.rooms[own_index]) {
+      Refusal.dead_end
+    } else {
+      Refusal.no_doorstep
+    }
   }
 
   Layout { plan, ways_out }
@@ -170,7 +179,10 @@ pub fn Layout.without_stair(self, square: Square) -> Layout {
 
   plan = @plan.without_stair(square)
   ways_out = plan.ways_out()
-  if ways_out.find_where(route => route.is_empty()) is some(index) { fail Refusal.shuts_in(index) }
+  if ways_out.find_where(route => route.is_empty()) is some(room_index) {
+    fail Refusal.shuts_in(room_index)
+  }
+
   Layout { plan, ways_out }
 }
 
@@ -185,14 +197,14 @@ pub fn Layout.without_stairs(self, squares: [Square]) -> Layout {
 
 // The harm that the rules are there to prevent, stated without them: a family's way out is an
 // unbroken line of squares in the boot, and none of them belongs to any home.
-pub proof fn nobody_walks_through_a_home(layout: Layout, family: Size, at: Size) {
-  require family < layout.ways_out.size, at < layout.ways_out[family].size
+pub proof fn nobody_walks_through_a_home(layout: Layout, room_index: Size, at: Size) {
+  require room_index < layout.ways_out.size, at < layout.ways_out[room_index].size
 
-  spec route = layout.ways_out[family]
+  spec route = layout.ways_out[room_index]
   claim every room in layout.plan.rooms { not room.has(route[at]) }
   claim boot.feature(route[at]).is_inside
   claim at == 0 or boot.touches(route[at - 1], route[at])
 
-  prove layout.plan.is_way_out(layout.plan.rooms[family], route)
+  prove layout.plan.is_way_out(layout.plan.rooms[room_index], route)
   prove at + 1 == route.size or layout.plan.can_step(route[at], route[at + 1])
 }

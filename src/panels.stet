@@ -125,13 +125,13 @@ pub fn draw_prospect(edit frame: Frame, app: App, prospect: Prospect) {
 
 // A move is judged with the old home gone, but if it's refused, the picture still has that home.
 fn is_beside_path_on_old_roof(app: App) -> Bool {
-  some(:home(home)) = app.picked else return false
+  some(:home(room_index)) = app.picked else return false
   plan = app.game.layout.plan
   held = app.held_squares()
   picture.paths(plan).any(
     path => not held.has(path)
       and held.any(square => boot.is_beside(square, path))
-      and plan.rooms[home].any(square => boot.is_just_above(path, square))
+      and plan.rooms[room_index].any(square => boot.is_just_above(path, square))
   )
 }
 

@@ -2,6 +2,7 @@
 import ./boot { Square, square_count }
 import ./maze { Maze }
 
+// A room is always its squares. A `room_index` is its position in a plan's list of rooms.
 pub type Room = List<Square>
 pub type Route = List<Square>
 
@@ -15,11 +16,11 @@ pub fn Plan.with_room(self, room: Room) -> Plan {
   next
 }
 
-pub fn Plan.with_room_moved(self, index: Size, room: Room) -> Plan {
-  require index < @rooms.size
+pub fn Plan.with_room_moved(self, room_index: Size, room: Room) -> Plan {
+  require room_index < @rooms.size
 
   var next = copy self
-  next.rooms[index] = room
+  next.rooms[room_index] = room
   next
 }
 

@@ -146,8 +146,8 @@ fn play_against_model(seed: u32, move_of: fn(Int) -> Move) -> Record {
     expect game.layout.stairs_left() == model.stairs_left()
     expect game.layout.plan.stairs.map(square => spot(square)).sorted() == model.spots_of(:stair)
     expect game.removals_left() == model.removals_left
-    for home, room in game.layout.plan.rooms {
-      expect room.map(square => spot(square)) == model.spots_of(:home(game.residents[home]))
+    for room_index, room in game.layout.plan.rooms {
+      expect room.map(square => spot(square)) == model.spots_of(:home(game.residents[room_index]))
     }
 
     expect game.households().map(household => household.home)

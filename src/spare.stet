@@ -14,30 +14,36 @@ fn trodden_squares(layout: Layout) -> List<Bool> {
   claim result.size == square_count
   claim every square: Square { result[square] == is_trodden(layout.plan, square) }
 
-  by_home = List.filled_by(layout.ways_out.size, home => trodden_by(layout, home))
-  List.filled_by(square_count, square => by_home.any(trodden => trodden[square]))
+  by_room = List.filled_by(layout.ways_out.size, room_index => trodden_by(layout, room_index))
+  List.filled_by(square_count, square => by_room.any(trodden => trodden[square]))
 }
 
-fn trodden_by(layout: Layout, home: Size) -> List<Bool> {
-  require home < layout.ways_out.size
+fn trodden_by(layout: Layout, room_index: Size) -> List<Bool> {
+  require room_index < layout.ways_out.size
 
   spec plan = layout.plan
   claim result.size == square_count
   claim every square: Square {
-    result[square] == plan.is_on_way_out(plan.rooms[home], square)
+    result[square] == plan.is_on_way_out(plan.rooms[room_index], square)
   }
 
-  room = layout.plan.rooms[home]
+  room = layout.plan.rooms[room_index]
   homeward = layout.plan.shortest_walks_to(room)
   outward = layout.plan.shortest_walks()
-  climb = layout.ways_out[home].size
+  climb = layout.ways_out[room_index].size
   prove every square: Square {
     if join_within_climb(homeward[square], outward[square], climb) {
       plan.is_on_way_out(room, square)
     }
   } by {
     if join_within_climb(homeward[square], outward[square], climb) {
-      two_walks_make_a_way(plan, room, layout.ways_out[home], homeward[square], outward[square])
+      two_walks_make_a_way(
+        plan,
+        room,
+        layout.ways_out[room_index],
+        homeward[square],
+        outward[square],
+      )
     }
   }
 
@@ -139,7 +145,9 @@ pub fn tidied(layout: Layout) -> Layout {
 proof fn ways_out_stay_the_same(after: Plan, layout: Layout) {
   require is_tidied(after, layout.plan)
   claim has_same_ways_out(after, layout.plan)
-  claim every home, room in after.rooms { after.is_shortest_way_out(room, layout.ways_out[home]) }
+  claim every room_index, room in after.rooms {
+    after.is_shortest_way_out(room, layout.ways_out[room_index])
+  }
 
   spec before = layout.plan
   prove every room in before.rooms {

@@ -208,11 +208,11 @@ fn draw_game(edit frame: Frame, game: Game, visitor: Family? = none) {
   picture.draw_boot(
     edit frame,
     layout,
-    if visited is some(room) { layout.ways_out[room] } else { [] },
+    if visited is some(room_index) { layout.ways_out[room_index] } else { [] },
   )
   for household in game.households() {
-    room = game.residents.find(household.family) else continue
-    style = if some(room) == visited {
+    room_index = game.residents.find(household.family) else continue
+    style = if some(room_index) == visited {
       allowed
     } else {
       room_picture.family_style(household.family)
@@ -220,8 +220,8 @@ fn draw_game(edit frame: Frame, game: Game, visitor: Family? = none) {
 
     room_picture.draw_home(
       edit frame,
-      layout.plan.rooms[room],
-      layout.ways_out[room][0],
+      layout.plan.rooms[room_index],
+      layout.ways_out[room_index][0],
       household,
       style,
     )

@@ -30,11 +30,11 @@ pub const path_on_old_roof =
 pub fn refusal(game: Game, reason: Refusal) -> Text {
   match reason {
     :outside_boot => "That would poke through the leather."
-    :on_room(room) => "The {game.residents[room].plural()} already live there."
+    :on_room(room_index) => "The {game.residents[room_index].plural()} already live there."
     :on_stair => "There's a stair in the way."
     :no_doorstep => "They'd have no way out. A side wall needs a path, a lace or a stair beside it."
     :dead_end => "They'd have no way out. They could step out, but not reach the cuff or toe."
-    :shuts_in(room) => "That would shut the {game.residents[room].plural()} in."
+    :shuts_in(room_index) => "That would shut the {game.residents[room_index].plural()} in."
     :on_lace => "There's already a lace to climb there."
     :no_stairs_left => "There are no stairs left. Press s to go back to the room."
   }
