@@ -3,20 +3,16 @@
 import ./boot { Square }
 import ./family { Family }
 import ./game { Game }
-import ./hand { Choice, Hand }
+import ./hand { Choice, Hand, MoveKind }
 import ./layout {
   Layout, Refusal, blames_first_shut_in, blames_rightly, has_place_for_stair, is_legal,
   lets_everyone_out,
 }
 import ./plan { Room }
 
-// Something that's already built, which the player may change.
-pub type Pick = home(room_index: Size) | stair(Square)
-
 pub type App {
   pub readonly game: Game,
   pub readonly hand: Hand,
-  pub readonly picked: Pick? = none,
   pub readonly is_reading_help: Bool = false,
   // Whether a finished game shows the boot in place of the score.
   pub readonly is_admiring: Bool = false,
@@ -26,12 +22,13 @@ pub type App {
   set_aside: Hand? = none,
   past: List<Game> = [],
 }
-  claim (@picked is none) == (@set_aside is none)
-  claim if @picked is some(pick) { can_pick(@game, pick) }
+  claim @hand.move_kind.is_pick() == (@set_aside is not none)
+  claim if @hand.move_kind.is_pick() { can_pick(@game, @hand.move_kind) }
+  claim if @set_aside is some(earlier) { not earlier.move_kind.is_pick() }
 
   // What's held for a picked home is one of its own family's three shapes.
-  claim if @picked is some(:home(room_index)) {
-    not @hand.has_stair and every arrival in @game.arrivals {
+  claim if @hand.move_kind is :moving_home(room_index) {
+    every arrival in @game.arrivals {
       if @game.residents.get(room_index) == some(arrival.family) {
         identical(@hand.offered, arrival.shapes)
       }
@@ -45,7 +42,7 @@ pub type App {
 
   // Nor does anything else that's done while picking disturb what was held for the newcomers.
   claim every method except [make_move, send_away, undo, advance_to, switch_to] {
-    if old @picked is not none { identical(@newcomers_hand(), (old self).newcomers_hand()) }
+    if (old self).is_picking() { identical(@newcomers_hand(), (old self).newcomers_hand()) }
   }
 
 // What would come of building what's being held, or of changing what's picked.
@@ -56,13 +53,15 @@ pub fn App.new(seed: u32) -> App {
   App { hand: Hand.new(game.newcomer().shapes), game }
 }
 
-pub fn App.held_squares(self) -> Room { @hand.squares() }
+pub fn App.move_kind(self) -> MoveKind { @hand.move_kind }
+pub fn App.is_picking(self) -> Bool { @hand.move_kind.is_pick() }
+pub fn App.held_squares(self) -> List<Square> { @hand.squares() }
 
 spec fn App.newcomers_hand(self) -> Hand { @set_aside else @hand }
 
 // The turn of the family on the card, which is the picked home's or else the newcomers'.
 pub fn App.featured_turn(self) -> Size {
-  if @picked is some(:home(room_index)) { @game.turn_of(room_index) } else { @game.turn }
+  if @move_kind() is :moving_home(room_index) { @game.turn_of(room_index) } else { @game.turn }
 }
 
 pub fn App.featured_family(self) -> Family { @game.arrivals[@featured_turn()].family }
@@ -72,17 +71,18 @@ pub fn App.choose(edit self, choice: Choice) { @hand.choose(choice) }
 pub fn App.rotate(edit self) { @hand.rotate() }
 
 pub fn App.toggle_stair(edit self) {
-  require @picked is none
+  require not @is_picking()
 
   @hand.toggle_stair()
 }
 
 pub fn App.find_place(edit self) {
-  @hand.find_place(room => is_allowed(@game.layout, @picked, room))
+  move_kind = @move_kind()
+  @hand.find_place(room => is_allowed(@game.layout, move_kind, room))
 }
 
-fn is_allowed(layout: Layout, picked: Pick?, room: Room) -> Bool {
-  if picked is some(:home(room_index)) {
+fn is_allowed(layout: Layout, move_kind: MoveKind, room: Room) -> Bool {
+  if move_kind is :moving_home(room_index) {
     _ = layout.with_room_moved(room_index, room) catch _ { return false }
   } else {
     _ = layout.with_room(room) catch _ { return false }
@@ -91,21 +91,22 @@ fn is_allowed(layout: Layout, picked: Pick?, room: Room) -> Bool {
   true
 }
 
-spec fn can_pick(game: Game, pick: Pick) -> Bool {
+spec fn can_pick(game: Game, pick: MoveKind) -> Bool {
   not game.is_over() and match pick {
-    :home(room_index) => room_index < game.residents.size and game.removals < 3
-    :stair(square) => game.layout.plan.stairs.has(square)
+    :placing_room | :placing_stair => false
+    :moving_home(room_index) => room_index < game.residents.size and game.removals < 3
+    :taking_down_stair(square) => game.layout.plan.stairs.has(square)
   }
 }
 
 // All that can be picked, in the order that m goes through it.
-fn picks(game: Game) -> List<Pick> {
+fn picks(game: Game) -> List<MoveKind> {
   claim every pick in result { can_pick(game, pick) }
 
   if game.is_over() { return [] }
   movable = if game.removals_left() > 0 { game.residents.size } else { 0 }
-  List.filled_by(movable, room_index => Pick.home(room_index))
-    + game.layout.plan.stairs.sorted().map(square => Pick.stair(square))
+  List.filled_by(movable, room_index => MoveKind.moving_home(room_index))
+    + game.layout.plan.stairs.sorted().map(square => MoveKind.taking_down_stair(square))
 }
 
 pub fn App.has_anything_to_pick(self) -> Bool { not picks(@game).is_empty() }
@@ -113,38 +114,39 @@ pub fn App.has_anything_to_pick(self) -> Bool { not picks(@game).is_empty() }
 pub fn App.pick_next(edit self) {
   claim identical(@newcomers_hand(), (old self).newcomers_hand())
 
-  @pick(following(picks(@game), @picked))
+  @pick(following(picks(@game), @move_kind()))
 }
 
 pub fn App.pick_previous(edit self) {
   claim identical(@newcomers_hand(), (old self).newcomers_hand())
 
-  @pick(following(picks(@game).reversed(), @picked))
+  @pick(following(picks(@game).reversed(), @move_kind()))
 }
 
 // None stands for the newcomers, who come before the first pick and after the last.
-fn following(order: [Pick], current: Pick?) -> Pick? {
-  pick = current else return order.first()
-  at = order.find(pick) else panic("what's picked can be picked")
+fn following(order: [MoveKind], current: MoveKind) -> MoveKind? {
+  if not current.is_pick() { return order.first() }
+  at = order.find(current) else panic("what's picked can be picked")
   order.get(at + 1)
 }
 
-fn App.pick(edit self, wanted: Pick?) {
+fn App.pick(edit self, wanted: MoveKind?) {
   proved require if wanted is some(pick) { can_pick(@game, pick) }
-  claim @picked == wanted and identical(@newcomers_hand(), (old self).newcomers_hand())
+  claim if wanted is some(pick) { @move_kind() == pick } else { not @is_picking() }
+  claim identical(@newcomers_hand(), (old self).newcomers_hand())
 
   @drop_pick()
-  if wanted is none { return }
-  @picked = wanted
-  @set_aside = @hand
-  if wanted is some(:home(room_index)) {
-    @hand = Hand.over(
+  picked = match wanted {
+    some(:moving_home(room_index)) => Hand.over_home(
       @game.arrivals[@game.turn_of(room_index)].shapes,
+      room_index,
       @game.layout.plan.rooms[room_index],
     )
+    some(:taking_down_stair(square)) => @hand.over_stair(square)
+    else => return
   }
 
-  @hand.settle()
+  @set_aside = replace(edit @hand, picked)
 }
 
 // Goes back to the newcomers.
@@ -152,12 +154,11 @@ pub fn App.drop_pick(edit self) {
   claim @is_back_from(old self)
 
   if @set_aside.take() is some(earlier) { @hand = earlier }
-  @picked = none
 }
 
 // Whether this is `before` back with the newcomers, and nothing else changed.
 spec fn App.is_back_from(self, before: App) -> Bool {
-  identical(self, App { ..before, hand: before.newcomers_hand(), picked: none, set_aside: none })
+  identical(self, App { ..before, hand: before.newcomers_hand(), set_aside: none })
 }
 
 pub fn App.prospect(self) -> Prospect {
@@ -166,26 +167,24 @@ pub fn App.prospect(self) -> Prospect {
   // What's offered is just what's held or picked, and it's only refused if the rules forbid it.
   spec plan = @game.layout.plan
   spec held = @held_squares()
-  claim if @picked is none {
-    (result is :allowed(_))
-      == if @hand.has_stair {
-        has_place_for_stair(plan, held[0])
-      } else {
-        is_legal(plan.with_room(held))
-      }
-  }
-
-  claim if @picked is none {
+  claim if @move_kind() is :placing_room {
+    wanted = plan.with_room(held)
     match result {
-      :allowed(next) if @hand.has_stair => next.has_added_stair(@game, held[0])
-      :allowed(next) => next.has_housed(@game, held)
-      :refused(reason) =>
-        @hand.has_stair or blames_rightly(plan.with_room(held), plan.rooms.size, reason)
+      :allowed(next) => is_legal(wanted) and next.has_housed(@game, held)
+      :refused(reason) => not is_legal(wanted) and blames_rightly(wanted, plan.rooms.size, reason)
       :already_home => false
     }
   }
 
-  claim if @picked is some(:home(room_index)) {
+  claim if @move_kind() is :placing_stair {
+    match result {
+      :allowed(next) => has_place_for_stair(plan, held[0]) and next.has_added_stair(@game, held[0])
+      :refused(_) => not has_place_for_stair(plan, held[0])
+      :already_home => false
+    }
+  }
+
+  claim if @move_kind() is :moving_home(room_index) {
     wanted = plan.with_room_moved(room_index, held)
     match result {
       :allowed(next) => held != plan.rooms[room_index]
@@ -196,7 +195,7 @@ pub fn App.prospect(self) -> Prospect {
     }
   }
 
-  claim if @picked is some(:stair(square)) {
+  claim if @move_kind() is :taking_down_stair(square) {
     wanted = plan.without_stair(square)
     match result {
       :allowed(next) => lets_everyone_out(wanted) and next.has_taken_down_stair(@game, square)
@@ -207,12 +206,13 @@ pub fn App.prospect(self) -> Prospect {
 
   var next = copy @game
   squares = @held_squares()
-  match @picked {
-    none if @hand.has_stair => next.build_stair(squares[0])
-    none => next.move_in(squares)
-    some(:home(room_index)) if squares == next.layout.plan.rooms[room_index] => return :already_home
-    some(:home(room_index)) => next.move_home(room_index, squares)
-    some(:stair(square)) => next.take_down_stair(square)
+  match @move_kind() {
+    :placing_room => next.move_in(squares)
+    :placing_stair => next.build_stair(squares[0])
+    :moving_home(room_index) if squares == next.layout.plan.rooms[room_index] =>
+      return :already_home
+    :moving_home(room_index) => next.move_home(room_index, squares)
+    :taking_down_stair(square) => next.take_down_stair(square)
   } catch refusal {
     return :refused(refusal)
   }
@@ -224,7 +224,7 @@ pub fn App.prospect(self) -> Prospect {
 // key is pressed.
 pub fn App.make_move(edit self) {
   claim match (old self).prospect() {
-    :allowed(next) => identical(@game, next) and @remembers(old self) and @picked is none
+    :allowed(next) => identical(@game, next) and @remembers(old self) and not @is_picking()
     :refused(_) => identical(self, old self)
     :already_home => @is_back_from(old self)
   }
@@ -246,7 +246,7 @@ pub fn App.send_away(edit self) {
 }
 
 pub fn App.tidy(edit self) {
-  require @picked is none, not @game.is_over()
+  require not @is_picking(), not @game.is_over()
   claim @game.has_tidied(old @game)
   claim if @game.layout.stairs_left() > (old @game).layout.stairs_left() {
     @remembers(old self)

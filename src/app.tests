@@ -97,3 +97,17 @@ test "a picked home is turned as it stands, and its other shapes as they were of
   app.pick_next()
   expect app.shapes() == [offered[0], offered[1], standing] and app.hand.choice == 2
 }
+
+test "a picked stair is all that's held, and going back brings back the newcomers' room or stair" {
+  var app = App.new(1)
+  app.toggle_stair()
+  stair = app.held_squares()[0]
+  app.make_move()
+  app.move_by(3, 0)
+  if each(false, true) { app.toggle_stair() }
+  before = copy app
+  app.pick_next()
+  expect app.move_kind() == :taking_down_stair(stair) and app.held_squares() == [stair]
+  app.drop_pick()
+  expect app == before
+}

@@ -45,8 +45,7 @@ pub fn draw_card(edit frame: Frame, app: App) {
 
   for choice in 0..3 {
     x = card_left + 3 + 14 * choice
-    is_held =
-      choice == app.hand.choice and not app.hand.has_stair and app.picked is not some(:stair(_))
+    is_held = choice == app.hand.choice and app.move_kind().holds_room()
     frame.put(
       x,
       5,
@@ -115,7 +114,8 @@ pub fn draw_prospect(edit frame: Frame, app: App, prospect: Prospect) {
   }
 
   match prospect {
-    :allowed(next) => frame.put(1, message_row, wording.forecast(app.game, next), bold)
+    :allowed(next) =>
+      frame.put(1, message_row, wording.forecast(app.move_kind(), app.game, next), bold)
     :refused(:no_doorstep) if is_beside_path_on_old_roof(app) =>
       frame.put(1, message_row, wording.path_on_old_roof, bad)
     :refused(reason) => frame.put(1, message_row, wording.refusal(app.game, reason), bad)
@@ -125,7 +125,7 @@ pub fn draw_prospect(edit frame: Frame, app: App, prospect: Prospect) {
 
 // A move is judged with the old home gone, but if it's refused, the picture still has that home.
 fn is_beside_path_on_old_roof(app: App) -> Bool {
-  some(:home(room_index)) = app.picked else return false
+  :moving_home(room_index) = app.move_kind() else return false
   plan = app.game.layout.plan
   held = app.held_squares()
   picture.paths(plan).any(

@@ -86,7 +86,7 @@ fn rearrange(edit app: App, edit rng: random.Rng, model: Model, move: Move) -> M
   }
 
   app.make_move()
-  expect (app.picked is none) == (next is not none)
+  expect app.is_picking() == (next is none)
   app.drop_pick()
   expect app.hand == held
   if next == some(model) { none } else { next }

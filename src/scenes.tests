@@ -25,7 +25,7 @@ pub fn Scene.shown(self) -> Model { @offered else @built }
 
 pub fn Scene.shows_boot(self) -> Bool { not @built.is_over() or @app.is_admiring }
 pub fn Scene.picks_stair(self) -> Bool { @picked is some(:stair(_)) }
-pub fn Scene.holds_stair(self) -> Bool { @picked is none and @app.hand.has_stair }
+pub fn Scene.holds_stair(self) -> Bool { @picked is none and @app.move_kind() is :placing_stair }
 pub fn Scene.holds_room(self) -> Bool { not @picks_stair() and not @holds_stair() }
 pub fn Scene.offers_room(self) -> Bool { @offered is not none and @holds_room() }
 pub fn Scene.offers_stair(self) -> Bool { @offered is not none and @holds_stair() }

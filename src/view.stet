@@ -54,7 +54,7 @@ fn handle_keys(edit app: App) {
 
   if ui.is_pressed(:char('m')) { return app.pick_next() }
   if ui.is_pressed(:char('M')) { return app.pick_previous() }
-  if app.picked is not none { return handle_picked_keys(edit app) }
+  if app.is_picking() { return handle_picked_keys(edit app) }
   if ui.is_pressed(:char('u')) { return app.undo() }
   if not app.game.is_over() { return handle_building_keys(edit app) }
   if ui.is_pressed(:tab) { app.toggle_admiring() }
@@ -79,7 +79,7 @@ fn is_either_pressed(key: Key, letter: Char) -> Bool {
 }
 
 fn handle_picked_keys(edit app: App) {
-  if app.picked is some(:home(_)) { handle_placing_keys(edit app) }
+  if app.move_kind().holds_room() { handle_placing_keys(edit app) }
   if is_either_pressed(:enter, ' ') { app.make_move() }
   if is_either_pressed(:escape, 'u') { app.drop_pick() }
 }
@@ -146,31 +146,24 @@ fn draw_turn(edit frame: Frame, app: App) {
   panels.draw_keys(edit frame, turn_keys(app, prospect))
 
   // This comes last, since what's held can be moved over the newcomers' card.
-  if app.picked is some(:stair(square)) {
-    draw_highlighted_stair(edit frame, app.game, square, prospect)
-  } else {
-    draw_held(edit frame, app, prospect)
-  }
+  draw_held(edit frame, app, prospect)
 }
 
 fn turn_keys(app: App, prospect: Prospect) -> List<Str> {
-  var keys = List<Str>()
-  if app.picked is not some(:stair(_)) { keys.extend(["←↓↑→", "123", "r turn", "f find"]) }
-  if app.picked is none {
-    keys.push(if app.hand.has_stair { "s room " } else { "s stair" })
-    return keys + ["Enter build", "m pick", "x away", "u undo", "? help"]
-  }
+  placing: List<Str> = ["←↓↑→", "123", "r turn", "f find"]
+  building: List<Str> = ["Enter build", "m pick", "x away", "u undo", "? help"]
+  picking: List<Str> = ["m next", "M previous", "Esc back", "? help"]
 
-  // Enter is last, so that the others stay put as it comes and goes.
-  keys.extend(["m next", "M previous", "Esc back", "? help"])
-  match prospect {
-    :allowed(_) if app.picked is some(:stair(_)) => keys.push("Enter take down")
-    :allowed(_) => keys.push("Enter move")
-    :already_home => keys.push("Enter stay")
-    :refused(_) => {}
+  // While picking, Enter is last, so that the others stay put as it comes and goes.
+  match (app.move_kind(), prospect) {
+    (:placing_room, _) => placing + ["s stair"] + building
+    (:placing_stair, _) => placing + ["s room "] + building
+    (:moving_home(_), :allowed(_)) => placing + picking + ["Enter move"]
+    (:moving_home(_), :already_home) => placing + picking + ["Enter stay"]
+    (:moving_home(_), :refused(_)) => placing + picking
+    (:taking_down_stair(_), :allowed(_)) => picking + ["Enter take down"]
+    (:taking_down_stair(_), _) => picking
   }
-
-  keys
 }
 
 // This is for a stair that's picked, or one that's held and fits.
@@ -184,7 +177,9 @@ fn draw_highlighted_stair(edit frame: Frame, game: Game, square: Square, prospec
 fn draw_held(edit frame: Frame, app: App, prospect: Prospect) {
   held = app.held_squares()
   match prospect {
-    :allowed(_) if app.hand.has_stair =>
+    _ if app.move_kind() is :taking_down_stair(square) =>
+      draw_highlighted_stair(edit frame, app.game, square, prospect)
+    :allowed(_) if app.move_kind() is :placing_stair =>
       draw_highlighted_stair(edit frame, app.game, held[0], prospect)
     :allowed(next) => draw_game(edit frame, next, visitor: app.featured_family())
     :already_home => draw_game(edit frame, app.game, visitor: app.featured_family())

@@ -2,6 +2,7 @@
 import ./app { App }
 import ./family { Family, Wish }
 import ./game { Game }
+import ./hand { MoveKind }
 import ./layout { Refusal }
 
 // A line starts in the second of the screen's 80 columns.
@@ -9,7 +10,7 @@ const longest_line = 79
 
 pub fn fits_nowhere(app: App) -> Text {
   start = "This shape fits nowhere. Try another,"
-  if app.picked is not none { return "{start} or go back with Escape." }
+  if app.is_picking() { return "{start} or go back with Escape." }
   stair = if app.game.layout.stairs_left() > 0 { " add a stair," } else { "" }
   keys = if app.has_anything_to_pick() {
     "m to pick or x to send away"
@@ -59,17 +60,17 @@ pub fn side_effects(before: Game, after: Game) -> List<Text> {
   losses + gains
 }
 
-pub fn forecast(before: Game, after: Game) -> Text {
-  change = after.score() - before.score()
-  headline = match after.layout.plan.stairs.size - before.layout.plan.stairs.size {
-    1 => "A stair fits here"
-    -1 => "Take this stair down"
-    else => "It fits"
-  }
+table headline(move_kind: MoveKind) -> Str {
+  :placing_room or :moving_home(_) => "It fits"
+  :placing_stair                   => "A stair fits here"
+  :taking_down_stair(_)            => "Take this stair down"
+}
 
+pub fn forecast(move_kind: MoveKind, before: Game, after: Game) -> Text {
+  change = after.score() - before.score()
   points = if change == 0 { "" } else { ": {if change > 0 { "+" } else { "" }}{change}" }
   effects = side_effects(before, after)
-  start = "{headline}{points}. {effects.first() else ""}"
+  start = "{headline(move_kind)}{points}. {effects.first() else ""}"
   if effects.size <= 1 { return start }
   line = "{start} (And {effects.size - 1} more.)"
   if line.size <= longest_line { line } else { "{start} ({effects.size - 1} more.)" }
