@@ -186,7 +186,13 @@ pub fn Game.move_home(edit self, room_index: Size, room: Room) {
   claim if succeeds { @has_moved_home(old self, room_index, room) }
   claim if fails Refusal(reason) { blames_rightly(wanted, room_index, reason) }
 
-  @layout = @layout.with_room_moved(room_index, room)
+  // A move is judged with the old home gone, but a player who's refused still sees the path on its
+  // roof. That's looked for here and not in the layout, which f asks about every place in the boot.
+  @layout = @layout.with_room_moved(room_index, room) catch :no_doorstep {
+    is_by_old_roof = @layout.plan.is_beside_path_on_old_roof(room_index, room)
+    fail if is_by_old_roof { Refusal.doorstep_on_old_roof } else { Refusal.no_doorstep }
+  }
+
   @removals += 1
 }
 

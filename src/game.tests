@@ -50,6 +50,18 @@ test "a removal is counted, and changes the neighbors' comfort too" {
   expect game.households()[0].home?.climb == some(9) and game.turn == 2
 }
 
+test "a home with no doorstep is told of its old roof only if there's a path on that" {
+  var game = Game.new(1)
+  game.move_in(squares([(4, 8), (5, 8), (6, 8)]))
+  beside_roof = squares([(1, 7), (2, 7), (3, 7)])
+  expect game.move_home(0, beside_roof) fails :no_doorstep
+
+  // This stair joins the roof to the sole.
+  game.build_stair(boot.square_at(7, 8))
+  expect game.move_home(0, beside_roof) fails :doorstep_on_old_roof
+  expect game.move_home(0, squares([(0, 7), (1, 7), (2, 7)])) fails :no_doorstep
+}
+
 test "taking the spare stairs down quiets a home, and takes no turn and no removal" {
   var game = Game.new(1)
   game.move_in(squares([(0, 8), (1, 8), (2, 8)]))

@@ -38,6 +38,7 @@ pub type Refusal =
   | on_room(room_index: Size)
   | on_stair
   | no_doorstep
+  | doorstep_on_old_roof
   | dead_end
   | shuts_in(room_index: Size)
   | on_lace
@@ -53,7 +54,7 @@ pub spec fn blames_rightly(wanted: Plan, own_index: Int, reason: Refusal) -> Boo
       and room_index != own_index
       and any square in room { wanted.rooms[room_index].has(square) }
     :on_stair => any square in room { wanted.stairs.has(square) }
-    :no_doorstep | :dead_end => wanted.is_shut_in(room)
+    :no_doorstep | :doorstep_on_old_roof | :dead_end => wanted.is_shut_in(room)
     :shuts_in(room_index) => room_index < wanted.rooms.size
       and room_index != own_index
       and wanted.is_shut_in(wanted.rooms[room_index])

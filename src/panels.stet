@@ -1,11 +1,9 @@
 // The writing around the boot, laid out for a screen of 80 by 24.
 import extra/tui { Frame, Style }
 import ./app { App, Prospect }
-import ./boot
 import ./comfort { Household }
 import ./family { Wish }
 import ./game { Game }
-import ./picture
 import ./room_picture
 import ./wording
 
@@ -116,23 +114,9 @@ pub fn draw_prospect(edit frame: Frame, app: App, prospect: Prospect) {
   match prospect {
     :allowed(next) =>
       frame.put(1, message_row, wording.forecast(app.move_kind(), app.game, next), bold)
-    :refused(:no_doorstep) if is_beside_path_on_old_roof(app) =>
-      frame.put(1, message_row, wording.path_on_old_roof, bad)
     :refused(reason) => frame.put(1, message_row, wording.refusal(app.game, reason), bad)
     :already_home => frame.put(1, message_row, wording.already_home(app.featured_family()), bold)
   }
-}
-
-// A move is judged with the old home gone, but if it's refused, the picture still has that home.
-fn is_beside_path_on_old_roof(app: App) -> Bool {
-  :moving_home(room_index) = app.move_kind() else return false
-  plan = app.game.layout.plan
-  held = app.held_squares()
-  picture.paths(plan).any(
-    path => not held.has(path)
-      and held.any(square => boot.is_beside(square, path))
-      and plan.rooms[room_index].any(square => boot.is_just_above(path, square))
-  )
 }
 
 // Each entry is a key, a space and what it does.

@@ -60,18 +60,11 @@ table sunlit(light: daylight.Light) -> Color {
   else => :rgb(140, 118, 44)
 }
 
-// The squares that are marked as a path. They lead outside, and have nothing else to show.
-pub fn paths(plan: Plan) -> List<Square> {
-  plan.shortest_walks()
-    .filter_map(walk => walk.first())
-    .filter(square => boot.feature(square) is :lining and not plan.stairs.has(square))
-}
-
 // Draws everything but the rooms, with footprints along a route.
 pub fn draw_boot(edit frame: Frame, layout: Layout, route: [Square]) {
   draw_leather(edit frame, layout.plan)
   light = daylight.in_squares(layout.plan)
-  marked = paths(layout.plan)
+  marked = layout.plan.paths()
   for square in 0..boot.square_count {
     feature = boot.feature(square)
     if not feature.is_inside { continue }

@@ -189,3 +189,21 @@ fn Plan.steps_from(self, from: Square) -> List<Square> {
 
   boot.around(from).filter(to => @can_step(from, to))
 }
+
+// The bare squares that lead outside, which the picture marks as a path.
+pub fn Plan.paths(self) -> List<Square> {
+  @shortest_walks()
+    .filter_map(walk => walk.first())
+    .filter(square => boot.feature(square) is :lining and not @stairs.has(square))
+}
+
+// Whether a side wall of `moved` is beside a path on the roof of the room that it would replace.
+pub fn Plan.is_beside_path_on_old_roof(self, room_index: Size, moved: [Square]) -> Bool {
+  require room_index < @rooms.size
+
+  @paths().any(
+    path => not moved.has(path)
+      and moved.any(square => boot.is_beside(square, path))
+      and @rooms[room_index].any(square => boot.is_just_above(path, square))
+  )
+}

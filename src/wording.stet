@@ -25,15 +25,14 @@ pub fn wishes(list: [Wish]) -> Text { list.map(wish => wish.title).join(" and ")
 
 pub fn already_home(family: Family) -> Text { "The {family.plural()} live here now." }
 
-pub const path_on_old_roof =
-  "They'd have no way out. That path is on their old roof, which would be gone."
-
 pub fn refusal(game: Game, reason: Refusal) -> Text {
   match reason {
     :outside_boot => "That would poke through the leather."
     :on_room(room_index) => "The {game.residents[room_index].plural()} already live there."
     :on_stair => "There's a stair in the way."
     :no_doorstep => "They'd have no way out. A side wall needs a path, a lace or a stair beside it."
+    :doorstep_on_old_roof =>
+      "They'd have no way out. That path is on their old roof, which would be gone."
     :dead_end => "They'd have no way out. They could step out, but not reach the cuff or toe."
     :shuts_in(room_index) => "That would shut the {game.residents[room_index].plural()} in."
     :on_lace => "There's already a lace to climb there."
