@@ -41,13 +41,13 @@ table stair_art(behind: Feature) -> [Str; 2] {
   else      => ["╟──╢", "╟──╢"]
 }
 
-pub table highlighted_stair_art(behind: Feature) -> [Str; 2] {
+table held_stair_art(behind: Feature) -> [Str; 2] {
   :eyelet   => ["╠()╣", "╠══╣"]
   :toe_hole => ["╠══╣", "╠══→"]
   else      => ["╠══╣", "╠══╣"]
 }
 
-pub fn put_square(edit frame: Frame, square: Square, art: [Str], style: Style) {
+fn put_square(edit frame: Frame, square: Square, art: [Str], style: Style) {
   (x, y) = corner(square)
   for row, line in art { frame.put(x, y + row, line, style) }
 }
@@ -92,6 +92,10 @@ pub fn draw_boot(edit frame: Frame, layout: Layout, route: [Square]) {
       frame.put(x + 1, y + 1, "••", Style { ..style, color: footprint })
     }
   }
+}
+
+pub fn draw_held_stair(edit frame: Frame, square: Square, style: Style) {
+  put_square(edit frame, square, held_stair_art(boot.feature(square)), style)
 }
 
 // What's refused doesn't shut the toe hole, so the arrow shows through it.

@@ -72,9 +72,18 @@ fn wall(cells: [Cell], x: Int, y: Int) -> Str {
   " "
 }
 
-pub fn draw_walls(edit frame: Frame, room: [Square], style: Style) {
+fn draw_walls(edit frame: Frame, room: [Square], style: Style) {
   cells = cells_of(room)
   for (x, y) in cells { frame.put(x, y, wall(cells, x, y), style) }
+}
+
+// This is how a refused room looks, and a stair that can't be built.
+pub fn draw_crossed_out(edit frame: Frame, squares: [Square], style: Style) {
+  draw_walls(edit frame, squares, style)
+  for square in squares {
+    (x, y) = corner(square)
+    frame.put(x + 1, y, "><", style)
+  }
 }
 
 pub fn draw_home(

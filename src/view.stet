@@ -1,22 +1,14 @@
 // What the screen shows, and what each key does.
 import extra/term_ui as ui
-import extra/tui { Frame, Key, Style }
+import extra/tui { Frame, Key }
 import ./app { App, Prospect }
-import ./boot { Square }
-import ./family { Family }
-import ./game { Game }
+import ./contents
 import ./help
 import ./panels
-import ./picture
-import ./room_picture
 import ./score_sheet
 
 const page_columns = 80
 const page_rows = 24
-
-// These are reversed so that what's held stands out on a terminal with no color.
-const allowed = Style { color: :numbered(120), background: :numbered(16), reverse: true }
-const refused = Style { color: :numbered(160), background: :numbered(231), reverse: true }
 
 // This runs several times for each key, so it changes the app only when a key is pressed.
 pub fn show(edit app: App) {
@@ -121,7 +113,7 @@ fn page(app: App) -> Frame {
 
 fn draw_ending(edit frame: Frame, app: App) {
   if app.is_admiring {
-    draw_game(edit frame, app.game)
+    contents.draw(edit frame, app.game)
     panels.draw_roster(edit frame, app.game, app.game.turn)
   } else {
     score_sheet.draw(edit frame, app.game)
@@ -146,7 +138,7 @@ fn draw_turn(edit frame: Frame, app: App) {
   panels.draw_keys(edit frame, turn_keys(app, prospect))
 
   // This comes last, since what's held can be moved over the newcomers' card.
-  draw_held(edit frame, app, prospect)
+  contents.draw_move(edit frame, app, prospect)
 }
 
 fn turn_keys(app: App, prospect: Prospect) -> List<Str> {
@@ -163,62 +155,5 @@ fn turn_keys(app: App, prospect: Prospect) -> List<Str> {
     (:moving_home(_), :refused(_)) => placing + picking
     (:taking_down_stair(_), :allowed(_)) => picking + ["Enter take down"]
     (:taking_down_stair(_), _) => picking
-  }
-}
-
-// This is for a stair that's picked, or one that's held and fits.
-fn draw_highlighted_stair(edit frame: Frame, game: Game, square: Square, prospect: Prospect) {
-  draw_game(edit frame, if prospect is :allowed(next) { next } else { game })
-  style = if prospect is :allowed(_) { allowed } else { refused }
-  picture.put_square(edit frame, square, picture.highlighted_stair_art(boot.feature(square)), style)
-}
-
-// Shows the boot as it would be after building what's held, if that's allowed.
-fn draw_held(edit frame: Frame, app: App, prospect: Prospect) {
-  held = app.held_squares()
-  match prospect {
-    _ if app.move_kind() is :taking_down_stair(square) =>
-      draw_highlighted_stair(edit frame, app.game, square, prospect)
-    :allowed(_) if app.move_kind() is :placing_stair =>
-      draw_highlighted_stair(edit frame, app.game, held[0], prospect)
-    :allowed(next) => draw_game(edit frame, next, visitor: app.featured_family())
-    :already_home => draw_game(edit frame, app.game, visitor: app.featured_family())
-    :refused(_) => {
-      draw_game(edit frame, app.game)
-      room_picture.draw_walls(edit frame, held, refused)
-      for square in held {
-        (x, y) = picture.corner(square)
-        frame.put(x + 1, y, "><", refused)
-      }
-
-      picture.draw_arrow_through(edit frame, app.game.layout.plan, held, refused)
-    }
-  }
-}
-
-// A visitor is only trying a room out. It's highlighted, and so is its way out.
-fn draw_game(edit frame: Frame, game: Game, visitor: Family? = none) {
-  layout = game.layout
-  visited = game.residents.find_where(family => some(family) == visitor)
-  picture.draw_boot(
-    edit frame,
-    layout,
-    if visited is some(room_index) { layout.ways_out[room_index] } else { [] },
-  )
-  for household in game.households() {
-    room_index = game.residents.find(household.family) else continue
-    style = if some(room_index) == visited {
-      allowed
-    } else {
-      room_picture.family_style(household.family)
-    }
-
-    room_picture.draw_home(
-      edit frame,
-      layout.plan.rooms[room_index],
-      layout.ways_out[room_index][0],
-      household,
-      style,
-    )
   }
 }

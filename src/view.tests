@@ -1,3 +1,4 @@
+import ./game { Game }
 import ./screens {
   TestTerminal, key_line_after, key_run, key_runs_for, message_after, missing_after, over_cuff,
   quits_after, screen_after, terminal_after, until_crowded,
