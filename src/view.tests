@@ -1,3 +1,4 @@
+import extra/tui { Key }
 import ./game { Game }
 import ./screens {
   TestTerminal, key_line_after, key_run, key_runs_for, message_after, missing_after, over_cuff,
