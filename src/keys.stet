@@ -24,6 +24,11 @@ pub fn handle(edit app: App) {
   if ui.is_pressed(:char('n')) { app = app.next_game() }
 }
 
+// There's no space to ask, so the message warns instead, and the game waits.
+pub fn handle_while_too_small() {
+  if ui.is_pressed(:char('q')) { ui.quit() }
+}
+
 fn handle_answer(edit app: App) {
   ui.intercept_keys(event => {
     match event {

@@ -47,7 +47,7 @@ fn draw_turn(edit frame: Frame, app: App) {
     if prospect is :allowed(next) { next } else { app.game },
     app.featured_turn(),
   )
-  panels.draw_prospect(edit frame, app, prospect)
+  panels.draw_message(edit frame, app, prospect)
   panels.draw_keys(edit frame, turn_keys(app, prospect))
 
   // This comes last, since what's held can be moved over the newcomers' card.

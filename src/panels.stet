@@ -106,17 +106,9 @@ fn append_measure(edit frame: Frame, household: Household, wish: Wish) {
   frame.append("{amount}".pad_start(5) + mark, style)
 }
 
-pub fn draw_prospect(edit frame: Frame, app: App, prospect: Prospect) {
-  if app.hand.fits_nowhere {
-    return frame.put(1, message_row, wording.fits_nowhere(app), bad)
-  }
-
-  match prospect {
-    :allowed(next) =>
-      frame.put(1, message_row, wording.forecast(app.move_kind(), app.game, next), bold)
-    :refused(reason) => frame.put(1, message_row, wording.refusal(app.game, reason), bad)
-    :already_home => frame.put(1, message_row, wording.already_home(app.featured_family()), bold)
-  }
+pub fn draw_message(edit frame: Frame, app: App, prospect: Prospect) {
+  is_bad_news = app.hand.fits_nowhere or prospect is :refused(_)
+  frame.put(1, message_row, wording.message(app, prospect), if is_bad_news { bad } else { bold })
 }
 
 // Each entry is a key, a space and what it does.
@@ -132,7 +124,7 @@ pub fn draw_keys(edit frame: Frame, entries: [Str]) {
 // This takes the place of the keys.
 pub fn draw_leave_question(edit frame: Frame) {
   frame.put(0, keys_row, " ".repeat(frame.columns), plain)
-  frame.put(1, keys_row, "Leave this game? It isn't saved.  ", bad)
+  frame.put(1, keys_row, "{wording.leave_question}  ", bad)
   frame.append("y", bold)
   frame.append(" leave  ", faint)
   frame.append("any other key", bold)

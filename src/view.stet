@@ -3,16 +3,14 @@ import extra/term_ui as ui
 import ./app { App }
 import ./keys
 import ./pages { page_columns, page_rows }
+import ./wording
 
 // This runs several times for each key, so it changes the app only when a key is pressed.
 pub fn show(edit app: App) {
   ui.with_size((columns, rows) => {
     if columns < page_columns or rows < page_rows {
-      quit = if app.has_game_to_lose() { "quit and lose this game" } else { "quit" }
-      ui.text(
-        "This boot is a size {page_columns} by {page_rows}. Enlarge the terminal, or press q to {quit}."
-      )
-      if ui.is_pressed(:char('q')) { ui.quit() }
+      ui.text(wording.too_small(app, page_columns, page_rows))
+      keys.handle_while_too_small()
     } else {
       ui.canvas(
         (edit frame) => frame.put_frame(

@@ -1,5 +1,6 @@
-// What the game says to the player.
-import ./app { App }
+// The game's messages: the line under the boot, the question on leaving, and what a small terminal
+// says. The help, the score sheet and the panels keep their own text beside its layout.
+import ./app { App, Prospect }
 import ./family { Family, Wish }
 import ./game { Game }
 import ./hand { MoveKind }
@@ -8,7 +9,24 @@ import ./layout { Refusal }
 // A line starts in the second of the screen's 80 columns.
 const longest_line = 79
 
-pub fn fits_nowhere(app: App) -> Text {
+pub const leave_question = "Leave this game? It isn't saved."
+
+pub fn too_small(app: App, columns: Int, rows: Int) -> Text {
+  quit = if app.has_game_to_lose() { "quit and lose this game" } else { "quit" }
+  "This boot is a size {columns} by {rows}. Enlarge the terminal, or press q to {quit}."
+}
+
+// The line under the boot.
+pub fn message(app: App, prospect: Prospect) -> Text {
+  if app.hand.fits_nowhere { return fits_nowhere(app) }
+  match prospect {
+    :allowed(next) => forecast(app.move_kind(), app.game, next)
+    :refused(reason) => refusal(app.game, reason)
+    :already_home => "The {app.featured_family().plural()} live here now."
+  }
+}
+
+fn fits_nowhere(app: App) -> Text {
   start = "This shape fits nowhere. Try another,"
   if app.is_picking() { return "{start} or go back with Escape." }
   stair = if app.game.layout.stairs_left() > 0 { " add a stair," } else { "" }
@@ -23,9 +41,7 @@ pub fn fits_nowhere(app: App) -> Text {
 
 pub fn wishes(list: [Wish]) -> Text { list.map(wish => wish.title).join(" and ") }
 
-pub fn already_home(family: Family) -> Text { "The {family.plural()} live here now." }
-
-pub fn refusal(game: Game, reason: Refusal) -> Text {
+fn refusal(game: Game, reason: Refusal) -> Text {
   match reason {
     :outside_boot => "That would poke through the leather."
     :on_room(room_index) => "The {game.residents[room_index].plural()} already live there."
@@ -41,7 +57,7 @@ pub fn refusal(game: Game, reason: Refusal) -> Text {
 }
 
 // Says what a move would do to the families who are already housed, with the losses first.
-pub fn side_effects(before: Game, after: Game) -> List<Text> {
+fn side_effects(before: Game, after: Game) -> List<Text> {
   var losses = List<Text>(), gains = List<Text>()
   later = after.households()
   for i, household in before.households() {
@@ -65,7 +81,7 @@ table headline(move_kind: MoveKind) -> Str {
   :taking_down_stair(_)            => "Take this stair down"
 }
 
-pub fn forecast(move_kind: MoveKind, before: Game, after: Game) -> Text {
+fn forecast(move_kind: MoveKind, before: Game, after: Game) -> Text {
   change = after.score() - before.score()
   points = if change == 0 { "" } else { ": {if change > 0 { "+" } else { "" }}{change}" }
   effects = side_effects(before, after)
