@@ -64,6 +64,9 @@ pub const over_cuff = "slllj k k k k 1rrkkkk"
 // Builds large rooms wherever f finds a place, until it says that one fits nowhere.
 pub const until_crowded: Text = "3f ".repeat(10) + "f"
 
+// The bottom line, while q is asking.
+pub const question = " Leave this game? It isn't saved.  y leave  any other key stay"
+
 const key_runs: List<Text> = [
   "f ", "2f ", "3f ", "s ", " ", "xxx", "r", "u", "n", "\t", "?", "hhhh", "jjj", "kkk", "llll",
   "m", "M", "mf ", "M ", "\x1b", "t",
