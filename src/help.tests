@@ -1,5 +1,6 @@
 import ./model
 import ./scenes
+import ./screens { key_line_after, missing_after, screen_after }
 
 test "all of the help fits above the keys, on a screen of 80 by 24" {
   var frame = Frame.new((80, 23))
@@ -47,4 +48,44 @@ test "every home that's next to the help's mark for light has enough of it" {
   }
 
   expect homes_met > 0
+}
+
+test "? shows the rules, and no key builds behind them" {
+  screen = screen_after("?")
+  expect screen.contains("Nobody jumps.") and screen.contains("send them away")
+  expect screen_after("?xlu" + each("?", " ", "\r")) == screen_after("")
+}
+
+test "the help opens over the finished boot, where Tab, n and u do nothing" {
+  admiring = " {"x".repeat(10)}\t"
+  expect missing_after(admiring, ["↑↑", "Score 11", "Tab see the score"]) == []
+  keys = each("", "\t", "n", "u", "\tnu")
+  expect screen_after("{admiring}?{keys}") == screen_after("?")
+  expect screen_after("{admiring}?{keys}\r") == screen_after(admiring)
+}
+
+test "the help explains t, and leaves the bottom line to its key" {
+  spare = [
+    "t every spare stair: one that no shortest way out passes through",
+    "or stands on top of.",
+  ]
+  expect missing_after("?", spare) == [] and screen_after("?").contains("t tidy")
+  expect key_line_after("?") == "Enter play"
+}
+
+test "the rules on the screen have the README's numbers" {
+  expect screen_after("?").contains(
+    each(
+      "your 6 stairs",
+      "your 3 removals",
+      "an exit has 5",
+      "an open one has 4",
+      "down to 1",
+      "want light need 3",
+      "a home adds 1",
+      "adds 2. Those who want quiet can bear 1.",
+      "A short one is 4 or less.",
+      "5 a home, 2 a square, and 5 for each wish",
+    )
+  )
 }

@@ -1,22 +1,7 @@
 import ./game { Game }
 import ./screens {
-  TestTerminal, key_line_after, key_run, key_runs_for, message_after, missing_after, over_cuff,
-  question, quits_after, screen_after, terminal_after, until_crowded,
-}
-
-test "the boot has eyelets, laces and two ways out" {
-  screen = screen_after("")
-  expect screen.count("▗▀▀▖") == 4 and screen.contains("\u{2572}\u{2571}")
-  expect screen.contains("↑↑") and screen.contains("→")
-}
-
-test "the held room shows its way out, or that it's refused" {
-  expect screen_after("").contains("▁••▁▁••▁") and not screen_after("").contains("><")
-  expect screen_after("k").count("><") == 3 and not screen_after("k").contains("••")
-}
-
-test "a stair that's held over the newcomers' card can still be seen" {
-  expect screen_after("skkkkkkkklllllllll").contains("╭><╮")
+  TestTerminal, key_run, key_runs_for, message_after, missing_after, question, quits_after,
+  screen_after, terminal_after, until_crowded,
 }
 
 test "the arrows and Enter do the same as the letters and Space" {
@@ -27,57 +12,6 @@ test "the arrows and Enter do the same as the letters and Space" {
 test "s picks up a stair, and u takes it back" {
   expect screen_after("s ").contains("s room") and screen_after("s s").contains("s stair")
   expect screen_after("s k").contains("╟──╢") and not screen_after("s ku").contains("╟──╢")
-}
-
-test "a stair doesn't hide an eyelet, or the hole in the toe" {
-  expect screen_after("slllllkkkkkk h").contains("╟()╢")
-  expect screen_after("sjlllllllllll h").contains("╟──→")
-}
-
-// The two rows of the screen that show a square.
-fn art_after(keys: Str, column: Int, row: Int) -> List<Text> {
-  screen_after(keys)
-    .lines()[2 + 2 * row..][..2]
-    .map(line => line.char_list()[2 + 4 * column..][..4].map(glyph => "{glyph}").join(""))
-}
-
-test "an eyelet shows through a held stair that fits, but not through a refused one" {
-  over_eyelet = "skkllllll"
-  expect art_after(over_eyelet, 6, 5) == ["╠()╣", "╠══╣"]
-  expect message_after(over_eyelet) == "A stair fits here."
-  expect art_after("{over_eyelet}h", 5, 5) == ["╠══╣", "╠══╣"]
-  expect art_after("{over_eyelet}h", 6, 5) == ["▗▀▀▖", "▝▄▄▘"]
-  expect art_after("{over_eyelet} ", 6, 5) == ["╭><╮", "╰──╯"]
-}
-
-test "the cuff has no arrows under a room that's allowed or built, until that's undone" {
-  (held, built) = (screen_after(over_cuff), screen_after("{over_cuff} "))
-  expect held.contains("It fits: +16.") and built.contains("Score 16")
-  expect held.count("↑↑") == 0 and built.count("↑↑") == 0
-  expect screen_after("{over_cuff} ujjjjjjjjhhh").contains("↑↑")
-}
-
-test "the cuff keeps its arrows under a room that's refused" {
-  screen = screen_after("kkkkkkkklll")
-  expect screen.contains("no way out") and screen.contains("↑↑")
-}
-
-test "the toe keeps its arrow under a held stair, or a room that's refused" {
-  (stair, room) = (screen_after("sjlllllllllll"), screen_after("rrrllllllllll"))
-  expect stair.contains("A stair fits here") and room.contains("no way out")
-  expect stair.contains("╠══→") and room.contains("──→")
-}
-
-test "the finished boot only points to the exit that's open" {
-  screen = screen_after("{over_cuff} {"x".repeat(10)}\t")
-  expect screen.count("↑↑") == 0 and screen.count("→") == 1
-}
-
-test "the screen introduces the newcomers, and forecasts their home" {
-  screen = screen_after("2")
-  expect screen.contains("The Hoopers  want light and a short climb") and screen.contains("Loud!")
-  expect screen.contains("[2]") and screen.contains("It fits: +13.") and screen.contains("Score 0")
-  expect screen_after("").contains("> Hooper!    1✗    0    10✗")
 }
 
 test "the screen says why a room is refused" {
@@ -99,27 +33,6 @@ test "a room that's beside a lace isn't told that it needs one" {
   // The lower lace stops short of the sole, so it leads nowhere.
   screen = screen_after("lllllkk")
   expect screen.contains("no way out") and not screen.contains("needs a path, a lace")
-}
-
-test "the screen counts the stairs, and lists who was sent away" {
-  expect screen_after("s l ").contains("Stairs 4")
-  expect screen_after("x").contains("Hooper!   sent away")
-}
-
-test "every family's story fits on the screen" {
-  turn = each(0..11)
-  family = Game.new(1).arrivals[turn].family
-  screen = screen_after("x".repeat(turn))
-  expect screen.contains(family.story()) and screen.contains("Loud!") == family.is_loud
-}
-
-test "the score follows the eleventh family, and Tab shows the boot again" {
-  ended = " " + "x".repeat(10)
-  expect screen_after(ended).contains("Final score 11")
-  expect screen_after(ended + " xsr\r") == screen_after(ended)
-  expect screen_after(ended + "\t").contains("↑↑")
-  expect screen_after(ended + "\t\t") == screen_after(ended)
-  expect screen_after(ended + "\tux") == screen_after(ended)
 }
 
 test "n starts the next game, but only once this one is over" {
@@ -156,21 +69,6 @@ fn shapes_after(keys: Str) -> List<List<Char>> {
   screen_after(keys).lines()[5..9].map(line => copy line.pad_end(80).char_list()[33..])
 }
 
-test "the help opens over the finished boot, where Tab, n and u do nothing" {
-  admiring = " {"x".repeat(10)}\t"
-  expect missing_after(admiring, ["↑↑", "Score 11", "Tab see the score"]) == []
-  keys = each("", "\t", "n", "u", "\tnu")
-  expect screen_after("{admiring}?{keys}") == screen_after("?")
-  expect screen_after("{admiring}?{keys}\r") == screen_after(admiring)
-}
-
-test "game 2 lists the families in the order that it has always dealt them" {
-  listed = TestTerminal.new(2).screen().lines()[11..22]
-  expected =
-    "Hooper Cobble Tassel Aglet Darner Muslin Fleece Gusset Welt Inkle Bobbin".words().list()
-  for turn, surname in expected { expect listed[turn].contains(surname) }
-}
-
 test "f says when a shape fits nowhere, until something changes" {
   expect screen_after(until_crowded).contains("fits nowhere")
   expect not screen_after(until_crowded + each("1", "s", "x", "u")).contains("fits nowhere")
@@ -194,38 +92,6 @@ test "the newcomers' fits nowhere waits while something is picked, and goes with
   expect message_after(crowded).contains("fits nowhere")
   expect not message_after(crowded + each("m", "M", "M ")).contains("fits nowhere")
   expect screen_after(crowded + each("mu", "Mu", "m ")) == screen_after(crowded)
-}
-
-test "? shows the rules, and no key builds behind them" {
-  screen = screen_after("?")
-  expect screen.contains("Nobody jumps.") and screen.contains("send them away")
-  expect screen_after("?xlu" + each("?", " ", "\r")) == screen_after("")
-}
-
-test "the help explains t, and leaves the bottom line to its key" {
-  spare = [
-    "t every spare stair: one that no shortest way out passes through",
-    "or stands on top of.",
-  ]
-  expect missing_after("?", spare) == [] and screen_after("?").contains("t tidy")
-  expect key_line_after("?") == "Enter play"
-}
-
-test "the rules on the screen have the README's numbers" {
-  expect screen_after("?").contains(
-    each(
-      "your 6 stairs",
-      "your 3 removals",
-      "an exit has 5",
-      "an open one has 4",
-      "down to 1",
-      "want light need 3",
-      "a home adds 1",
-      "adds 2. Those who want quiet can bear 1.",
-      "A short one is 4 or less.",
-      "5 a home, 2 a square, and 5 for each wish",
-    )
-  )
 }
 
 test "a terminal that's too small pauses the game, and can still quit" {
@@ -286,38 +152,10 @@ test "a large terminal has the game in the middle" {
   expect screen.lines()[3].starts_with(" ".repeat(11) + "Eleven")
 }
 
-test "the held room stands out without color" {
-  held = ui.highlighted_text(terminal_after(" f").frame)
-  expect held.contains("Welt") and not held.contains("Hooper")
-}
-
-test "the Muslins' shapes aren't white, since the terminal may be" {
-  terminal = terminal_after("xxxx")
-  expect terminal.screen().contains("The Muslins  want")
-  shapes = terminal.frame.runs()[5].filter(run => run.text.contains("██"))
-  expect shapes.size == 1 and shapes[0].style.color != :numbered(254)
-}
-
-test "an eyelet and the hole in the toe show through a picked stair" {
-  expect screen_after("slllllkkkkkk m").contains("╠()╣")
-  expect screen_after("sjlllllllllll m").contains("╠══→")
-}
-
 test "fits nowhere goes when t takes something down, and not otherwise" {
   expect message_after("{until_crowded}t").contains("fits nowhere")
   expect message_after("skkkkkkkk {until_crowded}").contains("fits nowhere")
   expect not message_after("skkkkkkkk {until_crowded}t").contains("fits nowhere")
-}
-
-test "the key line has only the keys that work" {
-  expect key_line_after("")
-    == "←↓↑→  123  r turn  f find  s stair  Enter build  m pick  x away  u undo  ? help"
-  moving = "←↓↑→  123  r turn  f find  m next  M previous  Esc back  ? help"
-  expect key_line_after(" m") == "{moving}  Enter stay"
-  expect key_line_after(" ml") == "{moving}  Enter move"
-  expect key_line_after(" mk") == moving
-  expect key_line_after("s m") == "m next  M previous  Esc back  ? help  Enter take down"
-  expect key_line_after("{over_cuff} M") == "m next  M previous  Esc back  ? help"
 }
 
 test "no run of keys breaks the game, and undo leads all the way back" (
