@@ -1,4 +1,5 @@
 import ./boot
+import ./screens { message_after, screen_after, until_crowded }
 import ./sketches { squares }
 
 // The Muslins, who want quiet, live beside the cuff.
@@ -56,4 +57,56 @@ test "the longest forecast is shortened to fit the screen" {
 
 test "a refusal names the family that it protects" {
   expect refusal(with_muslins(), :shuts_in(0)) == "That would shut the Muslins in."
+}
+
+test "the screen says why a room is refused" {
+  expect screen_after(" ").contains("The Hoopers already live there.")
+  expect screen_after(" jlll").contains("That would shut the Hoopers in.")
+}
+
+test "a room that's refused for two reasons is told the one on its first square" {
+  expect message_after(" sk s") == "There's a stair in the way."
+  expect message_after(" sllj sh") == "The Hoopers already live there."
+}
+
+test "a seventh stair is told that there are none left, even outside the boot" {
+  expect message_after("s l l l l l kkkkkkkkllllll")
+    == "There are no stairs left. Press s to go back to the room."
+}
+
+test "a room that's beside a lace isn't told that it needs one" {
+  // The lower lace stops short of the sole, so it leads nowhere.
+  screen = screen_after("lllllkk")
+  expect screen.contains("no way out") and not screen.contains("needs a path, a lace")
+}
+
+test "f says when a shape fits nowhere, until something changes" {
+  expect screen_after(until_crowded).contains("fits nowhere")
+  expect not screen_after(until_crowded + each("1", "s", "x", "u")).contains("fits nowhere")
+}
+
+test "f doesn't suggest a stair when there are none left" {
+  screen = screen_after("skkkkkkkk l l ll l j {until_crowded}")
+  expect screen.contains("Stairs 0") and screen.contains("fits nowhere")
+  expect not screen.contains("add a stair")
+}
+
+test "fits nowhere suggests m only when there's something to pick" {
+  expect message_after(until_crowded)
+    == "This shape fits nowhere. Try another, add a stair, m to pick or x to send away."
+  expect message_after(" ml ml ml {until_crowded}")
+    == "This shape fits nowhere. Try another, add a stair, or send them away with x."
+}
+
+test "the newcomers' fits nowhere waits while something is picked, and goes with a change" {
+  crowded = "skkkkkkkk {until_crowded}"
+  expect message_after(crowded).contains("fits nowhere")
+  expect not message_after(crowded + each("m", "M", "M ")).contains("fits nowhere")
+  expect screen_after(crowded + each("mu", "Mu", "m ")) == screen_after(crowded)
+}
+
+test "fits nowhere goes when t takes something down, and not otherwise" {
+  expect message_after("{until_crowded}t").contains("fits nowhere")
+  expect message_after("skkkkkkkk {until_crowded}").contains("fits nowhere")
+  expect not message_after("skkkkkkkk {until_crowded}t").contains("fits nowhere")
 }
