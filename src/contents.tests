@@ -1,7 +1,7 @@
-// The two rows of the screen that show a square.
 import extra/term_ui as ui
 import ./screens { message_after, over_cuff, screen_after, terminal_after }
 
+// The two rows of the screen that show a square.
 fn art_after(keys: Str, column: Int, row: Int) -> List<Text> {
   screen_after(keys)
     .lines()[2 + 2 * row..][..2]

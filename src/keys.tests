@@ -1,7 +1,7 @@
-// The three shapes on the card.
 import ./game { Game }
 import ./screens { TestTerminal, key_run, message_after, missing_after, quits_after, screen_after }
 
+// The three shapes on the card.
 fn shapes_after(keys: Str) -> List<List<Char>> {
   screen_after(keys).lines()[5..9].map(line => copy line.pad_end(80).char_list()[33..])
 }

@@ -1,5 +1,5 @@
+import ./game { Game }
 import ./screens { TestTerminal, key_line_after, over_cuff, screen_after, terminal_after }
-import ./game
 
 test "the screen introduces the newcomers, and forecasts their home" {
   screen = screen_after("2")
@@ -10,7 +10,7 @@ test "the screen introduces the newcomers, and forecasts their home" {
 
 test "every family's story fits on the screen" {
   turn = each(0..11)
-  family = game.Game.new(1).arrivals[turn].family
+  family = Game.new(1).arrivals[turn].family
   screen = screen_after("x".repeat(turn))
   expect screen.contains(family.story()) and screen.contains("Loud!") == family.is_loud
 }
