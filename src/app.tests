@@ -2,6 +2,26 @@ import ./shape { Shape }
 
 fn App.shapes(self) -> [Shape; 3] { [@hand.shape(0), @hand.shape(1), @hand.shape(2)] }
 
+// Expects f to reach just the places that can be reached by hand, and are allowed.
+fn App.check_finding(edit self) {
+  var by_hand = Set<Room>(), found = Set<Room>()
+  for _ in 0..4 {
+    @rotate()
+    for square in 0..108 {
+      @move_by(-20, -20)
+      @move_by(square % 12, square / 12)
+      if @prospect() is not :refused(_) { by_hand.add(@held_squares()) }
+    }
+  }
+
+  for _ in 0..by_hand.size {
+    @find_place()
+    found.add(@held_squares())
+  }
+
+  expect found == by_hand and found.size > 10
+}
+
 test "what's held stays on the grid as it's moved, turned and swapped" {
   var app = App.new(1)
   app.toggle_stair()
@@ -51,25 +71,6 @@ test "rooms, stairs and sending a family away can all be undone" {
   expect app.game == Game.new(1) and app.shapes() == App.new(1).shapes()
 }
 
-fn App.check_finding(edit self) {
-  var by_hand = Set<Room>(), found = Set<Room>()
-  for _ in 0..4 {
-    @rotate()
-    for square in 0..108 {
-      @move_by(-20, -20)
-      @move_by(square % 12, square / 12)
-      if @prospect() is not :refused(_) { by_hand.add(@held_squares()) }
-    }
-  }
-
-  for _ in 0..by_hand.size {
-    @find_place()
-    found.add(@held_squares())
-  }
-
-  expect found == by_hand and found.size > 10
-}
-
 test "finding a place visits every allowed one, and no other" {
   var app = App.new(1)
   app.make_move()
@@ -77,7 +78,7 @@ test "finding a place visits every allowed one, and no other" {
   app.check_finding()
 }
 
-test "it does the same for a picked home, and includes the place that it has" {
+test "finding a place for a picked home visits every allowed one, including the one it has" {
   var app = App.new(1)
   app.make_move()
   app.pick_next()

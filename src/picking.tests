@@ -92,7 +92,7 @@ test "a stair that's taken down can be built again" {
     == screen_after("{used_up}m l m")
 }
 
-test "no stair comes down that the Hoopers need" {
+test "a picked stair doesn't come down if the Hoopers need it to get out" {
   keys = "{over_cuff} m" + "m".repeat(each(1..=5))
   expect message_after(keys) == "That would shut the Hoopers in."
   expect screen_after("{keys} ") == screen_after(keys)

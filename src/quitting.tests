@@ -16,7 +16,7 @@ test "q quits at once if there's no move to undo, or the game is over" {
   expect quits_after(ended + each("", "\t", "?", "n") + "q")
 }
 
-test "any other key only takes the question away" {
+test "at the question on leaving, any key but y only takes the question away" {
   key = each(
     "x",
     "q",
@@ -40,14 +40,14 @@ test "any other key only takes the question away" {
   expect screen_after(" 2rq{key}") == screen_after(" 2r") and not quits_after(" 2rq{key}")
 }
 
-test "y does nothing when no question shows, or when it's pasted" {
+test "y doesn't quit unless q has asked, or when it's pasted" {
   keys = each("", " ", " ?", " qq")
   expect screen_after("{keys}y") == screen_after(keys) and not quits_after("{keys}y")
   pasted = " q\x1b[200~y\x1b[201~"
   expect screen_after(pasted) == screen_after(" q") and not quits_after(pasted)
 }
 
-test "the help stays when the question is taken away" {
+test "the help stays open when the question on leaving is taken away" {
   expect screen_after(" ?q\r") == screen_after(" ?")
   expect screen_after(" ?q\r\r").contains("Score 11")
 }

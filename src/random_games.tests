@@ -160,7 +160,7 @@ fn play_against_model(seed: u32, move_of: fn(Int) -> Move) -> Record {
   record
 }
 
-test "random games agree with the model after every move" {
+test "random games that only build agree with the model after every move" {
   records = List.filled_by(60, seed => play_against_model(u32(seed), move_for))
 
   // The boot has to get crowded for the comparison to mean much.
@@ -172,7 +172,7 @@ test "random games agree with the model after every move" {
   }
 }
 
-test "so do random games in which homes are moved and stairs are taken down" {
+test "random games that move homes and take stairs down agree with the model after every move" {
   set_time_limit(120s)
   records = List.filled_by(60, seed => play_against_model(u32(seed), rearranging_move_for))
   expect records.count(record => record.most_housed >= 7) >= 10
@@ -181,7 +181,7 @@ test "so do random games in which homes are moved and stairs are taken down" {
   }
 }
 
-test "and so do random games in which the spare stairs are taken down" {
+test "random games that tidy with t agree with the model after every move" {
   set_time_limit(120s)
   records = List.filled_by(30, seed => play_against_model(u32(seed), tidying_move_for))
   expect records.count(record => record.played_on_after.has(:tidy)) >= 10

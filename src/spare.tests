@@ -1,5 +1,11 @@
 import ./sketches { built, squares }
 
+// The room's only door opens onto the top of a stair, next to the lace.
+const ledge = """
+  aa.|..
+  ..#|.o
+  """
+
 test "with nobody housed, every stair is spare" {
   expect spare_stairs(built(8, "#.#")) == squares([(0, 8), (2, 8)])
   expect spare_stairs(Layout.new()) == []
@@ -22,7 +28,7 @@ test "a stair on any of several equally short ways isn't spare" {
   expect spare_stairs(layout) == []
 }
 
-test "equally short ways may begin at different doors, and end at different exits" {
+test "no stair is spare on equally short ways that have different doors and exits" {
   layout = built(4, """
     ...#...
     ...#aao|.
@@ -44,7 +50,7 @@ test "a stair on a way that's just one square longer is spare" {
   expect layout.ways_out[0].size == 6 and spare_stairs(layout) == squares([(3, 4), (3, 5), (3, 6)])
 }
 
-test "a stair has to be spare for every family" {
+test "a stair is spare only if no family uses it" {
   layout = built(4, """
     aaa#...
     ......o|.
@@ -60,12 +66,6 @@ test "every spare stair comes down, and no other" {
   expect tidied(built(8, "######")) == Layout.new()
 }
 
-// The room's only door opens onto the top of a stair, next to the lace.
-const ledge = """
-  aa.|..
-  ..#|.o
-  """
-
 test "a stair stays if a family would be shut in without its top, and the rest come down" {
   layout = built(2, "{ledge}\n#...#")
   expect spare_stairs(layout) == squares([(0, 4), (4, 4)])
@@ -73,7 +73,7 @@ test "a stair stays if a family would be shut in without its top, and the rest c
   expect tidied(built(2, ledge)) == built(2, ledge)
 }
 
-test "it stays even if they have another, longer way" {
+test "a stair whose top is on the shortest way out stays, even if there's a longer way" {
   layout = built(0, """
     aa.^..
     .a#|.o
@@ -82,7 +82,7 @@ test "it stays even if they have another, longer way" {
   expect layout.ways_out[0].size == 2 and tidied(layout) == layout
 }
 
-test "the stair that stays is the one in use, and not those of a longer way" {
+test "tidying keeps the stair of the shortest way out, and takes that of a longer one" {
   layout = built(0, """
     aa.^..
     .a#|.o

@@ -55,7 +55,7 @@ test "t takes the stairs of a longer way out" {
   expect missing_after("{both_ways}t", ["Hooper!    2✗    0     3✓", "Stairs 6"]) == []
 }
 
-test "a room that's only held doesn't keep the stairs that it would need" {
+test "t takes the stairs that a room would need, if that room is only held" {
   expect screen_after("{over_cuff}t").contains("Stairs 6")
   expect message_after("{over_cuff}t").contains("no way out")
 }
@@ -74,7 +74,7 @@ test "t leaves a stair whose top gives the Hoopers their short climb" {
   expect missing_after("{over_stair}tu", ["Stairs 5", "Score 0", "> Hooper!"]) == []
 }
 
-test "t takes just the stair on the Hoopers' other side" {
+test "with a stair on each side of the Hoopers, t takes just the one that they don't use" {
   both_sides = "{over_stair}sh "
   expect screen_after(both_sides).contains("Stairs 4")
   expect missing_after("{both_sides}t", ["Stairs 5", "Score 20", "4✓"]) == []

@@ -24,7 +24,7 @@ test "a terminal that's too small pauses the game, and can still quit" {
   expect terminal.has_quit()
 }
 
-test "the question waits while the terminal is too small" {
+test "the question on leaving waits while the terminal is too small" {
   var terminal = terminal_after(" q")
   asking = terminal.screen()
   terminal.resize((79, 24))
@@ -52,7 +52,7 @@ test "a terminal that's too small warns that q would lose the game, once there's
   expect terminal.has_quit()
 }
 
-test "it doesn't warn once the game is over" {
+test "a terminal that's too small doesn't warn of losing a game that's over" {
   var terminal = terminal_after(" {"x".repeat(10)}")
   expect terminal.screen().contains("Final score")
   expect words_at((79, 24), edit terminal) == too_small
