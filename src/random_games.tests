@@ -3,7 +3,18 @@ import random
 import ./app { App }
 import ./model { Model, spot }
 
-type Move = room | stair | send_away | undo | removal | take_down | tidy
+// How often each move is tried, out of 600, in each of the three kinds of game. Most random rooms
+// are refused, so they're tried far more often than the rest. A game that tidies builds many
+// stairs, so that some are in use by the time that t is pressed.
+table Move  | when_building: Size | when_rearranging: Size | when_tidying: Size {
+  send_away | 1                   | 1                      | 1
+  undo      | 3                   | 5                      | 5
+  stair     | 7                   | 7                      | 69
+  take_down | 0                   | 6                      | 6
+  removal   | 0                   | 32                     | 32
+  tidy      | 0                   | 0                      | 8
+  room      | 589                 | 549                    | 479
+}
 
 // What a game got up to, so that the test can tell whether it tried enough.
 data Record {
@@ -11,28 +22,6 @@ data Record {
   played_on_after: List<Move> = [],
   // What t was pressed on.
   tidied: List<Model> = [],
-}
-
-// Most random rooms are refused, so they're tried far more often than the other moves.
-table move_for(roll: Int) -> Move {
-  0      => :send_away
-  1..=3  => :undo
-  4..=10 => :stair
-  else   => :room
-}
-
-table rearranging_move_for(roll: Int) -> Move {
-  11..=16 => :take_down
-  17..=18 => :undo
-  19..=50 => :removal
-  else    => move_for(roll)
-}
-
-// Stairs are built often here, so that some are in use by the time that t is pressed.
-table tidying_move_for(roll: Int) -> Move {
-  51..=58  => :tidy
-  59..=120 => :stair
-  else     => rearranging_move_for(roll)
 }
 
 fn hold_anywhere(edit app: App, edit rng: random.Rng) {
@@ -112,11 +101,13 @@ fn tidy(edit app: App, model: Model) -> Model? {
   if next == model { none } else { next }
 }
 
-fn play_against_model(seed: u32, move_of: fn(Int) -> Move) -> Record {
+fn play_against_model(seed: u32, frequency: fn(Move) -> Size) -> Record {
   var app = App.new(seed), rng = random.stream(seed, 1), record = Record {}
   var model = Model.new(app.game.arrivals.map(arrival => arrival.family))
   var past = List<(Model, Move)>()
-  random_moves = List.filled_by(1500, _ => move_of(rng.below(600)))
+  bag = Move.all.flat_map(move => List.filled(frequency(move), move))
+  expect bag.size == 600
+  random_moves = List.filled_by(1500, _ => bag[rng.below(bag.size)])
 
   // Each game is then played out, and undone from the final score to beyond its start.
   moves = random_moves + List.filled(11, Move.send_away)
@@ -161,7 +152,7 @@ fn play_against_model(seed: u32, move_of: fn(Int) -> Move) -> Record {
 }
 
 test "random games that only build agree with the model after every move" {
-  records = List.filled_by(60, seed => play_against_model(u32(seed), move_for))
+  records = List.filled_by(60, seed => play_against_model(u32(seed), move => move.when_building))
 
   // The boot has to get crowded for the comparison to mean much.
   expect records.count(record => record.most_housed >= 8) >= 10
@@ -174,7 +165,7 @@ test "random games that only build agree with the model after every move" {
 
 test "random games that move homes and take stairs down agree with the model after every move" {
   set_time_limit(120s)
-  records = List.filled_by(60, seed => play_against_model(u32(seed), rearranging_move_for))
+  records = List.filled_by(60, seed => play_against_model(u32(seed), move => move.when_rearranging))
   expect records.count(record => record.most_housed >= 7) >= 10
   for move in [Move.removal, :take_down] {
     expect records.count(record => record.played_on_after.has(move)) >= 10
@@ -183,7 +174,7 @@ test "random games that move homes and take stairs down agree with the model aft
 
 test "random games that tidy with t agree with the model after every move" {
   set_time_limit(120s)
-  records = List.filled_by(30, seed => play_against_model(u32(seed), tidying_move_for))
+  records = List.filled_by(30, seed => play_against_model(u32(seed), move => move.when_tidying))
   expect records.count(record => record.played_on_after.has(:tidy)) >= 10
 
   // Some stairs have to stay because they're in use, and some of those only for their tops.
