@@ -35,7 +35,7 @@ test "every home that's next to the help's mark for light has enough of it" {
     sections.first_where(((heading, _)) => heading == "Light") else panic("the help covers light")
   mark = mark_in(advice) else panic("the advice on light has no mark")
   var homes_met = 0
-  for scene in scenes.games.flat_map(script => scenes.of_game(script)) {
+  for scene in scenes.of_all_games() {
     if not scene.shows_boot() { continue }
     shown = scene.shown()
     for at in scenes.spots_inside().filter(it => scene.art(it).any(row => row.contains(mark))) {

@@ -84,7 +84,7 @@ fn shows_whole_card(scene: Scene) -> Bool {
 }
 
 test "what's held over the card leaves the rest of it as it was" {
-  tour = scenes.of_tour(each("1", "2", "3", "s"))
+  tour = scenes.of_tour(each(scenes.tour_keys))
   before = tour[1]
   expect shows_whole_card(before) and not tour.all(scene => shows_whole_card(scene))
   for scene in tour[1..] {
@@ -255,7 +255,7 @@ fn has_no_place(scene: Scene) -> Bool {
 test "the message under the boot is true, and each kind of message turns up" {
   set_time_limit(120s)
   var messages = Set<Text>()
-  for scene in scenes.games.flat_map(script => scenes.of_game(script)) {
+  for scene in scenes.of_all_games() {
     if scene.built.is_over() { continue }
     message = scene.text(22).trim()
     messages.add(message)
@@ -300,12 +300,12 @@ test "no refusal asks for something that's drawn beside a side wall, wherever a 
   set_time_limit(120s)
 
   // The roofs are a path to the cuff, a ledge that leads nowhere, and a path with an eyelet on it.
-  openings: List<List<Str>> = [["rlkkkkk"], [""], ["slllllllj", "1rrrhhk"]]
+  openings: List<List<Text>> = [["rlkkkkk"], [""], ["slllllllj", "1rrrhhk"]]
   tours = openings.flat_map(
     opening => [0, 1, 2, 3].flat_map(rotation => scenes.of_moving_tour(opening, rotation))
   )
   var roofs_met = Set<Text>()
-  for scene in tours + scenes.games.flat_map(script => scenes.of_game(script)) {
+  for scene in tours + scenes.of_all_games() {
     message = scene.text(22).trim()
     if message != needs_path and message != on_old_roof { continue }
     drawn = beside_walls(scene).map(at => scene.art(at)[1]).join("")

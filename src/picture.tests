@@ -58,8 +58,7 @@ fn situation(scene: Scene, at: Int) -> Text {
 
 test "an exit has its arrow exactly when no room covers it" {
   set_time_limit(120s)
-  seen = scenes.games.flat_map(script => scenes.of_game(script))
-    + ["1", "2", "3", "s"].flat_map(key => scenes.of_tour(key))
+  seen = scenes.of_all_games_and_tours()
   var met = Set<Text>(), wrong = Set<Text>()
   for (mark, arrow, x, y) in [(u8('^'), "↑↑", 15, 1), (u8('>'), "→", 49, 19)] {
     exit = bare_boot.find(mark) else panic("the boot has both exits")
@@ -80,8 +79,7 @@ test "an exit has its arrow exactly when no room covers it" {
 
 test "an eyelet can always be seen, unless what's held over it is refused" {
   set_time_limit(120s)
-  seen = scenes.games.flat_map(script => scenes.of_game(script))
-    + ["1", "2", "3", "s"].flat_map(key => scenes.of_tour(key))
+  seen = scenes.of_all_games_and_tours()
   var met = Set<Text>(), hidden = Set<Text>()
   for scene in seen {
     if not scene.shows_boot() { continue }
@@ -134,7 +132,7 @@ test "the footprints are the held room's shortest way out, and nobody else's" {
 test "without color, squares only look alike if the same things are in them" {
   set_time_limit(120s)
   var meanings = Map<[Text; 2], (u8, Bool)>()
-  for scene in scenes.games.flat_map(script => scenes.of_game(script)) {
+  for scene in scenes.of_all_games() {
     trodden = footprints(scene)
     for at in visible_air(scene).filter(it => not trodden.has(it)) {
       // The cuff is a lace, with arrows above it.

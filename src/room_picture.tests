@@ -97,7 +97,7 @@ test "all of a refused room is red, and none of an allowed one" {
 }
 
 test "all of what's held can be seen, wherever on the grid it's carried" {
-  for scene in scenes.of_tour(each("1", "2", "3", "s")) {
+  for scene in scenes.of_tour(each(scenes.tour_keys)) {
     for at in scene.held {
       expect scene.style(at).reverse
       if scene.offered is none {

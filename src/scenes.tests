@@ -165,6 +165,24 @@ fn Player.follow(edit self, key: Str) {
 
 fn Player.advance_to(edit self, take next: Model) { @past.push(replace(edit @built, next)) }
 
+fn Player.play_opening(edit self, opening: [Text]) {
+  for keys in opening {
+    @press(keys)
+    @press(" ")
+  }
+}
+
+// Carries what's held all over the grid, row by row, from the bottom left.
+fn Player.tour(edit self) {
+  for row in 0..9 {
+    for _ in 0..11 {
+      @press(if row % 2 == 0 { "l" } else { "h" })
+    }
+
+    @press("k")
+  }
+}
+
 // Picks keys that move what's held, but don't change the game.
 fn fiddle(edit rng: random.Rng) -> Text {
   across = ["h", "l"][rng.below(2)].repeat(rng.below(5))
@@ -172,7 +190,7 @@ fn fiddle(edit rng: random.Rng) -> Text {
   ["1", "2", "3", "r", "s", "s", ""][rng.below(7)] + across + down + ["", "f"][rng.below(2)]
 }
 
-fn next_keys(edit rng: random.Rng, scene: Scene) -> Text {
+fn random_keys(edit rng: random.Rng, scene: Scene) -> Text {
   if scene.app.hand.fits_nowhere {
     return if scene.app.hand.choice == 0 { "x" } else { "1f" }
   }
@@ -187,21 +205,23 @@ fn next_keys(edit rng: random.Rng, scene: Scene) -> Text {
   }
 }
 
-fn next_rearranging_keys(edit rng: random.Rng, scene: Scene) -> Text {
+fn random_keys_with_picking(edit rng: random.Rng, scene: Scene) -> Text {
   match rng.below(16) {
     0 => "m"
     1 => "M"
     2 if scene.picked is not none => "\x1b"
-    else => next_keys(edit rng, scene)
+    else => random_keys(edit rng, scene)
   }
 }
 
-// A game's opening is played by hand, with Space after each run of keys. The rest is random.
+// A game's opening and its next keys are played by hand, and the rest at random.
 pub data Script {
   seed: u32,
+  // Space is pressed after each of these runs of keys.
   opening: List<Text> = [],
-  // These follow the opening with no Space. If there are any, the random play picks things too.
-  picking: List<Text> = [],
+  // These follow the opening, just as they're written.
+  next_keys: List<Text> = [],
+  picks_at_random: Bool = false,
 }
 
 // Random play seldom fits in more than six families, so this houses all eleven.
@@ -237,33 +257,36 @@ pub const games: List<Script> = [
   Script {
     seed: 1,
     opening: full_house[..11],
-    picking: ["m", "3f", "x", "s", "m", "3f", "m", "3f", "m", "f"],
+    next_keys: ["m", "3f", "x", "s", "m", "3f", "m", "3f", "m", "f"],
+    picks_at_random: true,
   },
-  Script { seed: 1, opening: shortcut, picking: List.filled(9, "M") },
+  Script { seed: 1, opening: shortcut, next_keys: List.filled(9, "M"), picks_at_random: true },
   Script {
     seed: 1,
     opening: covered_cuff,
-    picking: ["m", "j", "hhjjjjjj", "f", " ", "m", "2f", " ", "m", "3f", " ", "m"],
+    next_keys: ["m", "j", "hhjjjjjj", "f", " ", "m", "2f", " ", "m", "3f", " ", "m"],
+    picks_at_random: true,
   },
-  Script { seed: 7, picking: ["x", "f", " ", "m"] },
-  Script { seed: 1, opening: shortcut, picking: ["m", "t", "u", "t", "t", "u", "s", "t"] },
+  Script { seed: 7, next_keys: ["x", "f", " ", "m"], picks_at_random: true },
+  Script {
+    seed: 1,
+    opening: shortcut,
+    next_keys: ["m", "t", "u", "t", "t", "u", "s", "t"],
+    picks_at_random: true,
+  },
 ]
 
 // Plays a game to its final score, and then looks at the boot.
 pub fn of_game(script: Script) -> List<Scene> {
   var player = Player(script.seed), rng = random.stream(script.seed, 2)
-  for keys in script.opening {
-    player.press(keys)
-    player.press(" ")
-  }
-
-  for keys in script.picking { player.press(keys) }
+  player.play_opening(script.opening)
+  for keys in script.next_keys { player.press(keys) }
   while not player.built.is_over() {
     player.press(
-      if script.picking.is_empty() {
-        next_keys(edit rng, player.scene())
+      if script.picks_at_random {
+        random_keys_with_picking(edit rng, player.scene())
       } else {
-        next_rearranging_keys(edit rng, player.scene())
+        random_keys(edit rng, player.scene())
       }
     )
   }
@@ -272,7 +295,12 @@ pub fn of_game(script: Script) -> List<Scene> {
   player.seen
 }
 
-// Picks something up with a key, and carries it all over the grid, row by row.
+pub fn of_all_games() -> List<Scene> { games.flat_map(script => of_game(script)) }
+
+// The keys that take up each of the three rooms, and a stair.
+pub const tour_keys: List<Text> = ["1", "2", "3", "s"]
+
+// Takes something up with a key, and carries it all over the grid.
 pub fn of_tour(key: Str) -> List<Scene> {
   var player = Player(1)
   player.press(key)
@@ -280,34 +308,23 @@ pub fn of_tour(key: Str) -> List<Scene> {
   player.seen
 }
 
-// Builds the Hoopers' home after these keys, picks it, rotates it and carries it all over the grid.
-pub fn of_moving_tour(opening: [Str], rotation: Size) -> List<Scene> {
-  var player = Player(1)
-  for keys in opening {
-    player.press(keys)
-    player.press(" ")
-  }
+pub fn of_all_games_and_tours() -> List<Scene> {
+  of_all_games() + tour_keys.flat_map(key => of_tour(key))
+}
 
+// Builds the Hoopers' home after these keys, picks it, rotates it and carries it all over the grid.
+pub fn of_moving_tour(opening: [Text], rotation: Size) -> List<Scene> {
+  var player = Player(1)
+  player.play_opening(opening)
   player.press("m")
   player.press("r".repeat(rotation) + "h".repeat(11) + "j".repeat(8))
   player.tour()
   player.seen
 }
 
-// This starts from the bottom left.
-fn Player.tour(edit self) {
-  for row in 0..9 {
-    for _ in 0..11 {
-      @press(if row % 2 == 0 { "l" } else { "h" })
-    }
-
-    @press("k")
-  }
-}
-
 test "the games reach the scenes in which a slip would show" {
   set_time_limit(120s)
-  scenes = games.flat_map(script => of_game(script))
+  scenes = of_all_games()
   expect scenes.any(
     scene => scene.built.order.all(family => scene.built.comfort(family) is not none)
   )
