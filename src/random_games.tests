@@ -174,7 +174,7 @@ test "random games that move homes and take stairs down agree with the model aft
 
 test "random games that tidy with t agree with the model after every move" {
   set_time_limit(120s)
-  records = List.filled_by(30, seed => play_against_model(u32(seed), move => move.when_tidying))
+  records = List.filled_by(60, seed => play_against_model(u32(seed), move => move.when_tidying))
   expect records.count(record => record.played_on_after.has(:tidy)) >= 10
 
   // Some stairs have to stay because they're in use, and some of those only for their tops.
