@@ -91,6 +91,7 @@ fn is_allowed(layout: Layout, move_kind: MoveKind, room: Room) -> Bool {
   true
 }
 
+// The three removals are spelled out, so that this doesn't follow a slip in the supply.
 spec fn can_pick(game: Game, pick: MoveKind) -> Bool {
   not game.is_over() and match pick {
     :placing_room | :placing_stair => false

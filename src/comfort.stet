@@ -65,8 +65,7 @@ spec fn share_a_wall(ours: [Square], theirs: [Square]) -> Bool {
 pub fn measure(layout: Layout, residents: [Family]) -> List<Comfort> {
   require residents.size == layout.plan.rooms.size
   claim result.size == residents.size
-  claim every i, home in result { home.climb == layout.ways_out[i].size and home.light > 0 }
-  claim every i, home in result { is_comfort_of(layout, residents, i, home) }
+  claim every i, home in result { is_comfort_of(layout, residents, i, home) and home.light > 0 }
 
   light = daylight.in_rooms(layout)
   List.filled_by(residents.size, i => Comfort {

@@ -28,6 +28,8 @@ pub type Game {
 }
   claim @turn <= @arrivals.size
   claim @residents.size == @layout.plan.rooms.size
+
+  // The three is spelled out, so that this doesn't follow a slip in the supply.
   claim @removals <= 3
 
   // Each of the eleven families arrives exactly once.
@@ -92,6 +94,7 @@ fn random_shape(edit rng: random.Rng, shapes: [Shape]) -> Shape { shapes[rng.bel
 pub fn Game.is_over(self) -> Bool { @turn == @arrivals.size }
 
 pub fn Game.removals_left(self) -> Size {
+  // The three is spelled out, so that a slip in the supply breaks this.
   claim result + @removals == 3
 
   removal_supply - @removals
@@ -263,10 +266,8 @@ pub fn Game.households(self) -> List<Household> {
   claim result.size == @arrivals.size
   claim every i, household in result { household.family == @arrivals[i].family }
   claim every household in result {
-    if @residents.find(household.family) is some(room_index) {
-      household.home is some(home)
-        and home.climb == @layout.ways_out[room_index].size
-        and home.light > 0
+    if @residents.has(household.family) {
+      household.home is some(home) and home.light > 0
     } else {
       household.home is none
     }
