@@ -144,26 +144,3 @@ pub proof fn a_better_home_never_scores_less(family: Family, worse: Comfort, bet
   claim Household { family, home: none }.points() < Household { family, home: worse }.points()
   claim Household { family, home: worse }.points() <= Household { family, home: better }.points()
 }
-
-// Whether these have the same homes with the same climbs, and `after` has no stair that's new.
-pub spec fn has_only_lost_stairs(after: Layout, before: Layout) -> Bool {
-  after.plan.rooms == before.plan.rooms
-    and after.plan.stairs == before.plan.stairs.filter(stair => after.plan.stairs.has(stair))
-    and every room_index, way in after.ways_out { way.size == before.ways_out[room_index].size }
-}
-
-pub proof fn lost_stairs_only_lessen_noise(
-  after: Layout,
-  before: Layout,
-  residents: [Family],
-  room_index: Int,
-  now: Comfort,
-  was: Comfort,
-) {
-  require has_only_lost_stairs(after, before)
-  require is_comfort_of(after, residents, room_index, now),
-    is_comfort_of(before, residents, room_index, was)
-  claim now.squares == was.squares and now.climb == was.climb
-  claim now.light == was.light
-  claim now.noise <= was.noise
-}

@@ -7,6 +7,7 @@ import ./layout {
   Layout, Refusal, blames_first_shut_in, blames_rightly, has_place_for_stair, is_legal,
   lets_everyone_out,
 }
+import ./lost_stairs
 import ./plan { Plan, Room }
 import ./shape { Shape }
 import ./spare
@@ -223,7 +224,8 @@ pub fn Game.tidy(edit self) {
   claim @has_tidied(old self)
   claim @layout.plan == (old @layout).plan or @layout.stairs_left() > (old @layout).stairs_left()
 
-  // Whichever stairs count as spare, nobody is the worse for losing them.
+  // Whichever stairs count as spare, nobody is the worse for losing them. lost_stairs.stet has
+  // the argument.
   claim every room_index, way in @layout.ways_out {
     way.size == (old @layout).ways_out[room_index].size
   }
@@ -232,25 +234,7 @@ pub fn Game.tidy(edit self) {
 
   spec before = self
   @layout = spare.tidied(@layout)
-  proof lost_stairs_cost_no_points(self, before)
-}
-
-proof fn lost_stairs_cost_no_points(after: Game, before: Game) {
-  require comfort.has_only_lost_stairs(after.layout, before.layout)
-  require identical(after, Game { ..before, layout: after.layout })
-  claim after.score() >= before.score()
-
-  spec later = after.households()
-  spec earlier = before.households()
-  prove every i, household in earlier { later[i].earnings() >= household.earnings() } by {
-    if before.residents.find(household.family) is some(room_index)
-        and later[i].home is some(now)
-        and household.home is some(was) {
-      comfort.lost_stairs_only_lessen_noise(
-        after.layout, before.layout, before.residents, room_index, now, was,
-      )
-    }
-  }
+  proof lost_stairs.score_does_not_fall(self, before)
 }
 
 pub fn Game.send_away(edit self) {

@@ -1,7 +1,7 @@
 // Tidying, which is what t does: it takes down the stairs that nobody's shortest way out uses.
 import ./boot { Square, square_count }
-import ./comfort { has_only_lost_stairs }
 import ./layout { Layout }
+import ./lost_stairs { has_only_lost_stairs }
 import ./plan { Plan, Room }
 
 pub spec fn is_trodden(plan: Plan, square: Square) -> Bool {
@@ -129,6 +129,7 @@ spec fn has_same_ways_out(after: Plan, before: Plan) -> Bool {
   }
 }
 
+// Every shortest way out survives, which is where the argument in lost_stairs.stet begins.
 pub fn tidied(layout: Layout) -> Layout {
   claim is_tidied(result.plan, layout.plan) and has_same_ways_out(result.plan, layout.plan)
   claim has_only_lost_stairs(result, layout)
