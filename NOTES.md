@@ -17,10 +17,8 @@
 
 ## Other rules
 ### The families
-- Each family is offered one room of three squares, one of four and one of five. Its wishes are the same in every game, and the game's number decides the order of arrival and the shapes.
-- The Aglets, Cobbles, Darners, Hoopers, Inkles and Tassels want light. The Darners, Fleeces, Gussets, Inkles and Muslins want quiet. The Bobbins, Gussets, Hoopers, Tassels and Welts want a short climb.
+- In every game, the Aglets, Cobbles, Darners, Hoopers, Inkles and Tassels want light. The Darners, Fleeces, Gussets, Inkles and Muslins want quiet. The Bobbins, Gussets, Hoopers, Tassels and Welts want a short climb.
 - The Bobbins, Cobbles and Hoopers are loud.
-- A family that doesn't fit is sent away by the player, and scores nothing.
 
 ### The boot
 - A room needs nothing under it. It can be turned, but not mirrored.
@@ -46,7 +44,6 @@
 - A forecast that would run off the screen ends in "(1 more.)" in place of "(And 1 more.)".
 
 ### Ending and leaving
-- The game ends as soon as the eleventh family is housed or sent away. Spare stairs score nothing.
 - Undo goes back as far as the first family, even from the final score.
 - The next game has the next number, or 0 after 4294967295, and n starts it without asking. u doesn't bring the finished one back, and nothing is saved.
 - q asks first if the game isn't over and has a move to undo, even on the help page. The question takes the place of the keys on the bottom line.

@@ -26,6 +26,13 @@ test "f goes through the boot in reading order" {
   expect message_after("ffffff") == "It fits: +21."
 }
 
+test "the README's first move goes as shown" {
+  expect screen_after("").contains("The Hoopers  want light and a short climb")
+  expect missing_after("ffffff", ["> Hooper!    3✓    0     4✓", "It fits: +21."]) == []
+  expect missing_after("ffffff\r", ["Score 21", "The Welts  want"]) == []
+  expect message_after("ffffff\r") == "The Hoopers already live there."
+}
+
 test "f puts down a held stair, and r doesn't turn the room behind one" {
   expect screen_after("sf") == screen_after("f")
   expect screen_after("srs") == screen_after("")
