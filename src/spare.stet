@@ -87,8 +87,10 @@ proof fn two_walks_make_a_way(
   spec way = back[1..].reversed() + on
   prove plan.is_way_out(room, way)
 
-  // It passes through the square where the two walks meet, and it's no longer than the best.
+  // It passes through the square where the two walks meet.
   prove way[back.size - 1] == on[0]
+
+  // And it's no longer than the best, so it's a shortest way too.
   prove plan.is_shortest_way_out(room, way) and way.has(on[0])
 }
 
